@@ -1,0 +1,48 @@
+fn markers_of(take all: List<Marker>) -> Markers { Markers.new(all) else panic("they're small") }
+
+test "a marker is found in either case, and in UTF-16" {
+  markers = markers_of(["Doe", "𠮷7"])
+  expect markers.found_in("JANE^DOE") == ["Doe"]
+  expect markers.found_in([9, 'D', 0, 'O', 0, 'E', 0]) == ["Doe"]
+  expect markers.found_in([0, 'd', 0, 'o', 0, 'e']) == ["Doe"]
+  expect markers.found_in([0xd8, 0x42, 0xdf, 0xb7, 0, '7']) == ["𠮷7"]
+  expect markers.found_in("Do e").is_empty()
+  expect markers.found_in("").is_empty()
+}
+
+test "a marker inside another is found too" {
+  expect markers_of(["ID-42", "D-4", "x"]).found_in("ID-42") == ["ID-42", "D-4"]
+}
+
+test "the longest spelling is found wherever it's split" {
+  markers = markers_of(["Doe"])
+  bytes: List<u8> = [1, 'D', 0, 'o', 0, 'e', 0, 1]
+  cut = each(0..=8)
+  var scan = markers.start_scan()
+  scan.add(bytes[..cut])
+  scan.add(bytes[cut..])
+  expect scan.found() == ["Doe"]
+}
+
+// With so few letters, generated markers often occur and overlap.
+table Letter | text: Str {
+  a          | "a"
+  capital_a  | "A"
+  b          | "b"
+}
+
+fn spell(letters: [Letter]) -> Text { letters.map(letter => letter.text).join("") }
+
+test "a scan in pieces finds what a plain search of the whole finds" (
+  words: List<(Letter, List<Letter>)>,
+  pieces: List<List<Letter>>,
+) {
+  var all = List<Marker>()
+  for (first, rest) in words { all.push("{first.text}{spell(rest)}") }
+  markers = markers_of(all)
+  var scan = markers.start_scan()
+  for piece in pieces { scan.add(spell(piece)) }
+
+  whole = pieces.map(piece => spell(piece)).join("").lower_ascii()
+  expect scan.found() == all.filter(marker => whole.contains(marker.lower_ascii()))
+}
