@@ -1,0 +1,46 @@
+fn with_rules(rules: Str) -> Policy {
+  Policy.parse(`{"markers": ["DOE"], "release": [` + rules + "]}")
+}
+
+fn complaint(text: Str) -> Text {
+  _ = Policy.parse(text) catch e { return e.why }
+  "accepted"
+}
+
+test "a path gets only what all of its rules allow, in whatever order they come" {
+  images = `{"pattern": "*.png", "mode": "0644"}`
+  staff = `{"pattern": "staff/**", "mode": "0660"}`
+  policy = with_rules(each("{images}, {staff}", "{staff}, {images}"))
+  expect policy.mode_for("a.png") == 0o644
+  expect policy.mode_for("deep/down/a.png") == 0o644
+  expect policy.mode_for("staff/a.txt") == 0o660
+  expect policy.mode_for("staff/a.png") == 0o640
+  expect policy.mode_for("a.png.tmp") is none
+}
+
+test "by default nothing is listed, and folders are private" {
+  policy = with_rules("")
+  expect policy.mode_for("a.png") is none
+  expect policy.folder_mode == 0o700
+}
+
+test "a policy may have no markers, but has to say so" {
+  expect Policy.parse(`{"markers": [], "release": []}`).markers.found_in("DOE").is_empty()
+  expect complaint(`{"release": []}`).contains("markers")
+}
+
+test "a mistake in the policy is refused, with its place" {
+  expect complaint(`{"markers": [""], "release": []}`).contains("can't be empty")
+  expect complaint(`{"markers": [], "release": [], "marks": []}`).contains("column 32")
+  expect complaint(`{"markers": [], "release": [], "folder_mode": "0550"}`).contains("0700")
+  expect complaint(`{"markers": ["A"], "markers": [], "release": []}`).contains("markers")
+  expect with_rules(
+    each(
+      `{"pattern": "*"}`,
+      `{"pattern": "*", "mode": "4755"}`,
+      `{"pattern": "*", "mode": 644}`,
+      `{"pattern": "/a", "mode": "0644"}`,
+      `{"pattern": "!a", "mode": "0644"}`,
+    )
+  ) fails InvalidPolicy { .. }
+}
