@@ -1,0 +1,41 @@
+fn leads_to(path: Str, target: Str) -> Text {
+  match read_target(target, depth_of(path)) {
+    :inside(route) => route.destination(path)
+    :outside => "(outside)"
+    :roundabout => "(roundabout)"
+  }
+}
+
+expect leads_to("latest", "a.png") == "a.png"
+expect leads_to("a/b/latest", "./..//c/./d.png") == "a/c/d.png"
+expect leads_to("a/latest", "../..png") == "..png"
+
+expect leads_to("a/latest", each("/etc/passwd", "../../x", "../../out/a.png", "./../.."))
+  == "(outside)"
+
+expect leads_to("latest", each("a/../b.png", "a/../../x")) == "(roundabout)"
+
+table Step | text: Str {
+  up       | ".."
+  stay     | "."
+  empty    | ""
+  down     | "d"
+}
+
+test "a route ends where a walk of the target ends, and that walk never leaves" (
+  steps: List<Step>,
+) {
+  path = each("link", "a/link", "a/b/link")
+  target = steps.map(step => step.text).join("/")
+  :inside(route) = read_target(target, depth_of(path)) else return
+
+  var position = path.split('/').list()
+  _ = position.pop()
+  for step in steps {
+    if step is :down { position.push("d") }
+    if step is :up { expect position.pop() is not none }
+  }
+
+  expect route.destination(path) == position.join("/")
+  expect leads_to(path, route.target()) == position.join("/")
+}
