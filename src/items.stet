@@ -1,0 +1,26 @@
+// What was found in the converter's working folder.
+import ./markers { Marker }
+import ./modes { Mode }
+
+// One inode, with every name that it has in the working folder, such as out/a.png. So what's known
+// about a file is known for all its hard links.
+pub data Item {
+  names: List<Text>,
+  kind: Kind,
+  mode: Mode = 0o600,
+  // The markers in a file's contents, or in a link's target.
+  markers: List<Marker> = [],
+  // It has more hard links than names. Such a file isn't opened, so its markers aren't known.
+  is_linked_outside: Bool = false,
+  has_writer: Bool = false,
+}
+
+pub type Kind = file | link(target: Text) | folder | special(Special)
+
+pub type Special = pipe | socket | device
+
+// Returns the path that a name would have in the release, or none if it isn't below out/.
+pub fn result_path(name: Str) -> Str? { name.strip_prefix("out/") }
+
+expect result_path("out/a/b.png") == "a/b.png"
+expect result_path(each("out", "output/a.png", "tmp/out/a.png")) is none
