@@ -1,5 +1,6 @@
 // Decides what's released, and with which permissions. Nothing here touches the disk.
 import ./items { Item, Special, result_path }
+import ./links { Route }
 import ./markers { Marker }
 import ./modes { Permissions }
 import ./policy { Policy }
@@ -9,7 +10,7 @@ pub data Ruling { item: Item, decisions: List<Decision> }
 pub data Decision { name: Text, verdict: Verdict }
 
 // A name is withheld, or else released as one of the other cases.
-pub type Verdict = withheld(List<Reason>) | file(Permissions)
+pub type Verdict = withheld(List<Reason>) | file(Permissions) | link(Route) | folder(Permissions)
 
 pub type Reason =
   | marker_in_contents(Marker)
@@ -20,9 +21,13 @@ pub type Reason =
   | special(Special)
   | not_a_result
   | unlisted
+  | leads_outside
+  | roundabout_link
+  | target_not_released
+  | holds_nothing_released
 
 // What has to be true of every decision about an item.
-pub spec fn is_safe(policy: Policy, item: Item, decision: Decision) -> Bool {
+spec fn is_safe(policy: Policy, item: Item, decision: Decision) -> Bool {
   if decision.verdict is :withheld(reasons) { return not reasons.is_empty() }
   path = result_path(decision.name) else return false
   item.markers.is_empty()
@@ -34,7 +39,27 @@ pub spec fn is_safe(policy: Policy, item: Item, decision: Decision) -> Bool {
         and (item.mode & 0o6000) == 0
         and is_listed(policy, path)
         and every name in item.names { is_allowed(policy, name, mode) }
+      :link(route) => item.kind is :link(target)
+        and links.read_target(target, links.depth_of(path)) == :inside(route)
+        and route.stays_inside(path.bytes.count(byte => byte == '/'))
+        and is_listed(policy, path)
+      :folder(mode) => item.kind is :folder and mode == policy.folder_mode
     }
+}
+
+pub spec fn Ruling.is_safe(self, policy: Policy) -> Bool {
+  every decision in @decisions { is_safe(policy, @item, decision) }
+}
+
+// A regular file that nothing is wrong with, under a name that the policy lists.
+spec fn is_clean_result(policy: Policy, item: Item, name: Str) -> Bool {
+  path = result_path(name) else return false
+  item.kind is :file
+    and (item.mode & 0o6000) == 0
+    and item.markers.is_empty()
+    and not item.is_linked_outside
+    and not item.has_writer
+    and is_listed(policy, path)
 }
 
 spec fn is_listed(policy: Policy, path: Str) -> Bool {
@@ -80,31 +105,93 @@ fn shared_mode(policy: Policy, names: [Text]) -> Permissions {
   mode
 }
 
-fn verdict_for(policy: Policy, item: Item, name: Str, mode: Permissions) -> Verdict {
+// The paths of the files that have been released so far, and of the folders that the release needs.
+data Released { files: Set<Text> = Set(), folders: Set<Text> = Set() }
+
+fn Released.add(edit self, decision: Decision) {
+  if decision.verdict is :withheld(_) { return }
+  path = result_path(decision.name) else panic("only results are released")
+  if decision.verdict is :file(_) { @files.add(path) }
+  for at, byte in path.bytes {
+    if byte == '/' { @folders.add(path[..at]) }
+  }
+}
+
+fn verdict_for(
+  policy: Policy,
+  item: Item,
+  name: Str,
+  mode: Permissions,
+  released: Released,
+) -> Verdict {
+  // Withholding everything would be safe, but useless.
+  claim if is_clean_result(policy, item, name) and policy.markers.found_in(name).is_empty() {
+    result == :file(mode)
+  }
+
   var reasons = objections(policy, item, name)
   path = result_path(name) else return :withheld(reasons)
-  if policy.mode_for(path) is none { reasons.push(:unlisted) }
+  if item.kind is not :folder and policy.mode_for(path) is none { reasons.push(:unlisted) }
 
   match item.kind {
     :file => {
       if modes.is_set_id(item.mode) { reasons.push(:set_id) }
       if reasons.is_empty() { return :file(mode) }
     }
-    :link(_) | :folder => reasons.push(:not_a_result)
+    :link(target) => match links.read_target(target, links.depth_of(path)) {
+      :inside(route) => {
+        if not released.files.has(route.destination(path)) { reasons.push(:target_not_released) }
+        if reasons.is_empty() { return :link(route) }
+      }
+      :outside => reasons.push(:leads_outside)
+      :roundabout => reasons.push(:roundabout_link)
+    }
+    :folder => {
+      if not released.folders.has(path) { reasons.push(:holds_nothing_released) }
+      if reasons.is_empty() { return :folder(policy.folder_mode) }
+    }
     :special(kind) => reasons.push(:special(kind))
   }
 
   :withheld(reasons)
 }
 
-fn judge(policy: Policy, item: Item) -> List<Decision> {
+fn judge(policy: Policy, item: Item, released: Released) -> List<Decision> {
   claim result.map(decision => decision.name) == item.names
   claim every decision in result { is_safe(policy, item, decision) }
 
   mode = shared_mode(policy, item.names)
-  item.names.map(name => Decision { name, verdict: verdict_for(policy, item, name, mode) })
+  item.names.map(name => Decision {
+    name,
+    verdict: verdict_for(policy, item, name, mode, released),
+  })
+}
+
+// A link's verdict depends on its target's, and a folder's on those of all that it holds.
+table turn(kind: items.Kind) -> Int {
+  :file or :special(_) => 0
+  :link(_)             => 1
+  :folder              => 2
 }
 
 pub fn decide(policy: Policy, found: [Item]) -> List<Ruling> {
-  found.map(item => Ruling { item, decisions: judge(policy, item) })
+  // Each name of each item gets one decision, and it's a safe one.
+  claim is_permutation(result.map(ruling => ruling.item), found)
+  claim every ruling in result {
+    ruling.decisions.map(decision => decision.name) == ruling.item.names
+  }
+
+  claim every ruling in result { ruling.is_safe(policy) }
+
+  in_turn = found.sorted_by(item => turn(item.kind))
+  var rulings = List<Ruling>(), released = Released {}
+  for at, item in in_turn {
+    invariant rulings.map(ruling => ruling.item) == in_turn[..at]
+
+    decisions = judge(policy, item, released)
+    for decision in decisions { released.add(decision) }
+    rulings.push(Ruling { item, decisions })
+  }
+
+  rulings
 }

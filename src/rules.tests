@@ -47,3 +47,43 @@ test "a clean file's hard links get a mode that suits them all" {
   expect found[each("out/a.png", "out/b.csv")] == :file(0o640)
   expect found["tmp/c"] == :withheld([:not_a_result])
 }
+
+fn link(name: Str, target: Str) -> Item { Item { names: [name], kind: :link(target) } }
+
+fn folder(name: Str) -> Item { Item { names: [name], kind: :folder } }
+
+fn verdict_on_link_to(target: Str) -> Verdict {
+  found = verdicts([
+    link("out/new/latest.png", target),
+    link("out/alias.png", "a.png"),
+    link("out/etc", "/etc"),
+    Item { ..file("out/marked.png"), markers: ["DOE"] },
+    file("out/a.png"),
+    file("tmp/a.png"),
+  ])
+  found["out/new/latest.png"]
+}
+
+test "a link is released only if it leads straight to a released file" {
+  expect verdict_on_link_to("../a.png") == :link(Route { ups: 1, downs: ["a.png"] })
+  expect verdict_on_link_to(each("/a.png", "../../tmp/a.png", "../../out/a.png"))
+    == :withheld([:leads_outside])
+  expect verdict_on_link_to("../etc/../a.png") == :withheld([:roundabout_link])
+  expect verdict_on_link_to(
+    each("../marked.png", "../etc/a.png", "../alias.png", "a.png", "latest.png", "..")
+  ) == :withheld([:target_not_released])
+}
+
+test "a folder is released only if something in it is" {
+  found = verdicts([
+    folder("out/a"),
+    folder("out/a/b"),
+    folder("out/links"),
+    folder("out/scratch"),
+    link("out/links/c.png", "../a/b/c.png"),
+    file("out/a/b/c.png"),
+    file("out/scratch/c.tmp"),
+  ])
+  expect found[each("out/a", "out/a/b", "out/links")] == :folder(0o750)
+  expect found["out/scratch"] == :withheld([:holds_nothing_released])
+}
