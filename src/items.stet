@@ -1,4 +1,6 @@
 // What was found in the converter's working folder.
+import system
+import unix
 import ./markers { Marker }
 import ./modes { Mode }
 
@@ -13,6 +15,14 @@ pub data Item {
   // It has more hard links than names. Such a file isn't opened, so its markers aren't known.
   is_linked_outside: Bool = false,
   has_writer: Bool = false,
+  stamp: Stamp? = none,
+}
+
+// Tells whether a file is still the one that was inspected.
+pub data Stamp { device: Int, inode: Int, size: Int, modified: system.FileTime }
+
+pub fn Stamp.of(file: unix.Metadata) -> Stamp {
+  Stamp { device: file.device, inode: file.inode, size: file.size, modified: file.modified }
 }
 
 pub type Kind = file | link(target: Text) | folder | special(Special)

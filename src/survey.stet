@@ -1,0 +1,91 @@
+// Lists and scans everything in the working folder. It works through an open io.Folder, which
+// follows no symbolic link, and it opens nothing but regular files and folders.
+import file_details
+import io
+import system
+import unix { Metadata }
+import ./items { Item, Kind, Stamp }
+import ./markers { Marker, Markers }
+import ./modes { Mode }
+
+// The names that were found for one inode.
+data Inode { metadata: Metadata, names: List<Text> = [] }
+
+pub fn survey(work: io.Folder, markers: Markers) -> List<Item> {
+  // All of a file's names have to be counted before it's known to be safe to touch.
+  find_inodes(work).map(inode => examine(work, inode, markers))
+}
+
+fn find_inodes(work: io.Folder) -> List<Inode> {
+  var inodes = Map<(Int, Int), Inode>(), unlisted: List<Text> = [""]
+  restore_access(work, "", file_details.metadata_of(work), 0o700)
+  while unlisted.pop() is some(folder) {
+    for child in work.list_names(folder) {
+      name = if folder.is_empty() { copy child } else { "{folder}/{child}" }
+      metadata = file_details.metadata_in(work, name) else fail work.error(name, :changed)
+      if metadata.kind is :folder {
+        restore_access(work, name, metadata, 0o700)
+        unlisted.push(name)
+      }
+
+      inodes.get_or_insert((metadata.device, metadata.inode), Inode { metadata }).names.push(name)
+    }
+  }
+
+  inodes.values()
+}
+
+// A converter may leave a mode such as 0000, which would keep even the owner from inspecting it.
+fn restore_access(work: io.Folder, name: Str, metadata: Metadata, owner_bits: Int) {
+  mode = metadata.mode | owner_bits
+  if mode != metadata.mode { file_details.set_metadata(work, name, mode: mode) }
+}
+
+fn examine(work: io.Folder, inode: Inode, markers: Markers) -> Item {
+  // A file that also has a name outside is marked, and is neither read nor changed.
+  claim if inode.is_linked_outside() { io.Folder.open never called and restore_access never called }
+  claim if succeeds { result.is_linked_outside == inode.is_linked_outside() }
+
+  name = inode.names[0]
+  var item = Item {
+    names: inode.names,
+    kind: kind_of(work, name, inode.metadata),
+    mode: Mode(inode.metadata.mode),
+    is_linked_outside: inode.is_linked_outside(),
+    stamp: Stamp.of(inode.metadata),
+  }
+
+  if item.kind is :link(target) { item.markers = markers.found_in(target) }
+  if item.kind is :file and not item.is_linked_outside {
+    restore_access(work, name, inode.metadata, 0o400)
+
+    // Not every disk can tell. Either way, a later write can't reach the copy that's released.
+    item.has_writer = work.is_open_for_writing(name) is some(true)
+    item.markers = scan_file(work.open(name), markers)
+  }
+
+  item
+}
+
+// A folder's link count says how many folders it holds, and not how many names it has.
+fn Inode.is_linked_outside(self) -> Bool {
+  @metadata.kind is not :folder and @metadata.links > @names.size
+}
+
+fn kind_of(work: io.Folder, name: Str, metadata: Metadata) -> Kind {
+  match metadata.kind {
+    :file => :file
+    :folder => :folder
+    :link => :link(system.decode_file_name(file_details.link_target_in(work, name)))
+    :pipe => :special(:pipe)
+    :socket => :special(:socket)
+    :char_device | :block_device => :special(:device)
+    :unknown => fail work.error(name, :unsupported)
+  }
+}
+
+fn scan_file(file: io.File, markers: Markers) -> List<Marker> {
+  var scan = markers.start_scan()
+  file.read_with(piece => scan.add(piece))
+  scan.found()
+}
