@@ -1,0 +1,30 @@
+import file_details
+import system { FakeDisk }
+
+with Fs, Disk, FileInfo, FileControl = FakeDisk.new()
+
+fn copy_in(input: Path) {
+  io.make_folders("scans/series")
+  io.save("scans/series/a.dcm", "pixels")
+  copy_input(input, io.Folder.open_or_create("in"))
+}
+
+test "a folder's contents are copied, with private modes" {
+  copy_in("scans")
+  expect io.read_text("in/series/a.dcm") == "pixels"
+  expect file_details.metadata("in/series/a.dcm", false)?.mode == 0o600
+  expect file_details.metadata("in/series", false)?.mode == 0o700
+}
+
+test "a single file keeps its name" {
+  copy_in("scans/series/a.dcm")
+  expect io.read_text("in/a.dcm") == "pixels"
+}
+
+test "a link in the input is refused" {
+  io.make_folders("scans")
+  io.make_folders("real")
+  io.save("real/b.dcm", "a real patient")
+  file_details.make_symlink(each("../real", "../real/b.dcm"), "scans/link")
+  expect copy_in("scans") fails io.Error { reason: :link, .. }
+}

@@ -1,0 +1,58 @@
+// The folder of one run. All but released/ is behind private/, which only its owner can enter.
+//
+//     private/work/           the converter's working folder, with in/, out/, tmp/ and home/
+//     private/converter.log   what the converter printed
+//     private/stage/          the release, while it's being built
+//     released/               the same folder, once it's complete
+//
+// work/ is a level below private/ so that a converter's `chmod -R a+rX .` exposes nothing.
+import file_details
+import io
+
+pub const log_name = "converter.log"
+pub const work_folders: List<Text> = ["in", "out", "tmp", "home"]
+
+pub type RunFolder { pub readonly top: io.Folder, pub readonly private: io.Folder }
+
+// The converter gave other users access to private/, so they may have read or changed its files.
+pub data FolderOpened {}
+
+// Fails if the path is taken, so two runs never share a folder.
+pub fn RunFolder.create(path: Path) -> RunFolder {
+  file_details.make_folder(path, 0o755)
+  top = io.Folder.open_to_edit(path)
+  remove_default_acl(top)
+  top.make_folders("private", mode: 0o700)
+
+  private = top.subfolder("private")
+  for name in work_folders {
+    private.make_folders("work/{name}", mode: 0o700, durable: false)
+  }
+
+  run = RunFolder { top, private }
+
+  // Some disks, such as FAT, ignore modes.
+  if not run.is_closed() { fail run.top.error("private", :unsupported) }
+  run
+}
+
+// An inherited default ACL would override the creation mask, and would give its users access to the
+// release that the policy's modes don't show. Linux removes an ACL that's set to have no entries.
+fn remove_default_acl(folder: io.Folder) {
+  version_header: [u8; 4] = [2, 0, 0, 0]
+  match FileControl.set_attribute(folder.handle, "system.posix_acl_default", version_header) {
+    :done | :failed(:unsupported) => {}
+    :failed(reason) => fail folder.error("", reason)
+  }
+}
+
+pub fn RunFolder.work(self) -> io.Folder { @private.subfolder("work") }
+
+fn RunFolder.is_closed(self) -> Bool { (file_details.metadata_of(@private).mode & 0o077) == 0 }
+
+// Fails if private/ has been opened to other users, after closing it again.
+pub fn RunFolder.check_still_closed(self) {
+  if @is_closed() { return }
+  file_details.set_metadata(@private, mode: 0o700)
+  fail FolderOpened {}
+}

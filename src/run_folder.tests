@@ -1,0 +1,29 @@
+import system { FakeDisk }
+
+with Fs, Disk, FileInfo, FileControl = FakeDisk.new()
+
+fn mode_of(path: Path) -> Int? { file_details.metadata(path, false)?.mode }
+
+test "a new run folder is closed even if the caller's mask is open" {
+  Fs.default_umask = 0
+  RunFolder.create("run").check_still_closed()
+  expect mode_of("run") == 0o755
+  expect mode_of("run/private") == 0o700 and mode_of("run/private/work/tmp") == 0o700
+}
+
+test "a run folder is never used twice" {
+  _ = RunFolder.create("run")
+  expect RunFolder.create("run") fails io.Error { reason: :exists, .. }
+}
+
+test "a disk that ignores modes is refused" {
+  Fs.fixed_mode = 0o777
+  expect RunFolder.create("run") fails io.Error { reason: :unsupported, .. }
+}
+
+test "a private folder that was opened is noticed, and closed again" {
+  run = RunFolder.create("run")
+  file_details.chmod("run/private", each(0o701, 0o750))
+  expect run.check_still_closed() fails FolderOpened {}
+  expect mode_of("run/private") == 0o700
+}
