@@ -1,0 +1,87 @@
+// Builds the release behind the private folder, and then makes all of it appear with one rename.
+//
+// Files are copied and not moved. A new inode has none of the original's ACLs, attributes, withheld
+// hard links or open descriptors.
+import file_details
+import io
+import ./items { Item, Stamp, result_path }
+import ./markers { Markers }
+import ./policy { Policy }
+import ./rules { Decision, Ruling }
+import ./run_folder { RunFolder }
+
+// The last step failed in a way that may have left the whole release in place, though not durably.
+pub data Unconfirmed { cause: io.Error }
+
+pub fn publish(run: RunFolder, policy: Policy, rulings: [Ruling]) {
+  proved require every ruling in rulings { ruling.is_safe(policy) }
+  claim before io.Folder.rename_new(_, _, _, _, _) {
+    fill_stage returned _ and io.Folder.sync_tree returned _
+  }
+
+  // Anything that the converter put there would be released unchecked.
+  if run.private.exists("stage") { fail run.private.error("stage", :exists) }
+  run.private.make_folders("stage", mode: 0o700, durable: false)
+  stage = run.private.subfolder("stage")
+  fill_stage(stage, run.work(), policy, rulings)
+  stage.sync_tree()
+  run.private.rename_new("stage", "released", into: run.top) catch e {
+    if e.reason is :exists | :denied { fail e }
+    fail Unconfirmed { cause: e }
+  }
+}
+
+fn fill_stage(stage: io.Folder, work: io.Folder, policy: Policy, rulings: [Ruling]) {
+  file_details.set_metadata(stage, mode: policy.folder_mode)
+  for ruling in rulings {
+    for decision in ruling.decisions {
+      :folder(mode) = decision.verdict else continue
+      stage.make_folders(path_of(decision), mode: 0o700, durable: false)
+      file_details.set_metadata(stage, path_of(decision), mode: mode)
+    }
+  }
+
+  for ruling in rulings { stage_names(stage, work, policy.markers, ruling) }
+}
+
+// A file is copied under its first released name, and its other names are hard links to that copy.
+fn stage_names(stage: io.Folder, work: io.Folder, markers: Markers, ruling: Ruling) {
+  var first_path: Text? = none
+  for decision in ruling.decisions {
+    match decision.verdict {
+      :withheld(_) | :folder(_) => {}
+      :link(route) => file_details.make_symlink_below(stage, path_of(decision), route.target())
+      :file(mode) => if first_path is some(first) {
+        file_details.make_hard_link_in(stage, first, path_of(decision))
+      } else {
+        duplicate = stage.create_new(path_of(decision), replacing: none, mode: 0o600)
+        copy_checked(work.open(decision.name), ruling.item, markers, duplicate)
+        file_details.set_metadata(duplicate, mode: mode)
+        duplicate.close()
+        first_path = path_of(decision)
+      }
+    }
+  }
+}
+
+// A writer that wasn't observed could have changed the file since the survey, and hidden that from
+// its stamp. So the very bytes that are copied are scanned again.
+fn copy_checked(original: io.File, item: Item, markers: Markers, duplicate: io.File) {
+  check_unchanged(original, item)
+  var scan = markers.start_scan()
+  original.read_with(piece => {
+    scan.add(piece)
+    duplicate.add(piece)
+  })
+
+  if not scan.found().is_empty() { fail original.error(:changed) }
+  check_unchanged(original, item)
+}
+
+fn check_unchanged(file: io.File, item: Item) {
+  if item.stamp != Stamp.of(file_details.metadata_of(file)) { fail file.error(:changed) }
+}
+
+fn path_of(decision: Decision) -> Str {
+  result_path(decision.name) else panic("only results are released")
+}

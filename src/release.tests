@@ -1,0 +1,105 @@
+import system { FakeDisk }
+import unix
+import ./survey
+
+with Fs, Disk, FileInfo, FileControl = FakeDisk.new()
+
+const policy_text =
+  `{"markers": ["DOE"], "release": [{"pattern": "*.png", "mode": "0640"}], "folder_mode": "0750"}`
+
+const whole_release: List<Text> = [
+  "a 750", "a/b.png 640 pixels", "c.png 640 pixels", "d.png -> c.png",
+]
+
+data Checked { run: RunFolder, policy: Policy, rulings: List<Ruling> }
+
+fn Checked.publish(self) { publish(@run, @policy, @rulings) }
+
+fn checked_run() -> Checked {
+  run = RunFolder.create("run")
+  work = run.work()
+  work.make_folders("out/a")
+  work.save("out/a/b.png", "pixels")
+  work.save("out/marked.png", "DOE")
+  file_details.make_hard_link_in(work, "out/a/b.png", "out/c.png")
+  file_details.make_symlink_below(work, "out/d.png", "c.png")
+
+  policy = Policy.parse(policy_text)
+  rulings = rules.decide(policy, survey.survey(work, policy.markers))
+  Checked { run, policy, rulings }
+}
+
+fn metadata(path: Path) -> unix.Metadata {
+  file_details.metadata(path, false) else panic("it's missing")
+}
+
+fn released() -> List<Text>? {
+  if not io.exists("run/released") { return none }
+  folder = io.Folder.open_to_read("run/released")
+  folder.walk(enter: _ => true).map(entry => {
+    found = file_details.metadata_in(folder, entry.name) else panic("it was listed")
+    match found.kind {
+      :link => "{entry.name} -> {file_details.link_target_in(folder, entry.name).utf8_lossy()}"
+      :file => "{entry.name} {found.mode.to_radix(8, 3)} {folder.read_text(entry.name)}"
+      else => "{entry.name} {found.mode.to_radix(8, 3)}"
+    }
+  })
+}
+
+test "the release is made of new files, which keep their hard links to each other" {
+  checked_run().publish()
+  expect released() == whole_release
+  expect metadata("run/released").mode == 0o750
+  expect metadata("run/released/c.png").is_same_file(metadata("run/released/a/b.png"))
+  expect not metadata("run/released/c.png").is_same_file(metadata("run/private/work/out/c.png"))
+}
+
+test "a file that changes after its check stops the release" {
+  checked = checked_run()
+  io.open_to_write("run/private/work/out/c.png").add("more")
+  expect checked.publish() fails io.Error { reason: :changed, .. }
+  expect released() is none
+}
+
+test "a marker that's slipped in without changing the size or time stops the release" {
+  checked = checked_run()
+  path: Path = "run/private/work/out/c.png"
+  before = metadata(path)
+  io.open_to_write(path).write_at(0, "DOE")
+  file_details.set_times(path, before.modified, before.accessed)
+  expect checked.publish() fails io.Error { reason: :changed, .. }
+  expect released() is none
+}
+
+test "a stage or a release that someone else made is refused" {
+  checked = checked_run()
+  checked.run.top.make_folders(each("private/stage", "released"))
+  expect checked.publish() fails io.Error { reason: :exists, .. }
+}
+
+// More than a release of these files makes, as the next test checks.
+const most_changes = 40
+
+test "after a power cut at any point, the release is whole or absent" {
+  checked = checked_run()
+  changes = each(0..=most_changes)
+  Disk.power_loss_after = changes
+  var succeeded = true
+  checked.publish() catch _ { succeeded = false }
+  Disk.restart(each(0..4))
+
+  expect released() == whole_release or (released() is none and not succeeded)
+  if changes == 0 { expect not succeeded }
+  if changes == most_changes { expect succeeded }
+}
+
+test "when the disk fails at any point, nothing is released unless that's reported" {
+  checked = checked_run()
+  Fs.failing_changes = [each(0..most_changes)]
+  checked.publish() catch e {
+    expect released() is none or (e is Unconfirmed(_) and released() == whole_release)
+    return
+  }
+
+  expect released() == whole_release
+}
