@@ -1,0 +1,41 @@
+# Helpers for the scripts in this folder, which each start in an empty folder.
+
+cat > policy.json <<'END'
+{
+  "markers": ["DOE^JANE"],
+  "release": [{"pattern": "*.png", "mode": "0644"}, {"pattern": "*.csv", "mode": "0640"}],
+  "folder_mode": "0755"
+}
+END
+mkdir scans
+echo 'name=DOE^JANE pixels' > scans/a.dcm
+
+fail() {
+  echo "$1"
+  head -n 50 report errors
+  exit 1
+}
+
+# expect_exit CODE ARGUMENT... runs the program into a new run/.
+expect_exit() {
+  expected=$1
+  shift
+  rm -rf run
+  code=0
+  "$PROGRAM" --policy policy.json --input scans --into run "$@" > report 2> errors || code=$?
+  [ "$code" = "$expected" ] || fail "$*: expected exit code $expected, but got $code"
+}
+
+expect_text() {
+  grep -qF -- "$2" "$1" || fail "expected '$2' in $1"
+}
+
+# Compares the whole release with its arguments, each of which is "PATH KIND MODE".
+expect_released() {
+  actual=$(find run/released -mindepth 1 -printf '%P %y %m\n' | LC_ALL=C sort)
+  [ -d run/released ] && [ "$actual" = "$(printf '%s\n' "$@")" ] || fail "released: $actual"
+}
+
+expect_nothing_released() {
+  [ ! -e run/released ] || fail "something was released"
+}

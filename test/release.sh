@@ -1,0 +1,60 @@
+#!/bin/sh
+# Runs real converters that finish, and checks what's released.
+set -eu
+. "$(dirname "$0")/common.sh"
+
+# A tidy converter, named by a relative path, under a caller's open mask.
+umask 0
+printf '#!/bin/sh\ncut -d" " -f2 "$1" > "$2"\n' > convert
+chmod +x convert
+expect_exit 0 ./convert in/a.dcm out/a.png
+expect_released 'a.png f 644'
+expect_text run/released/a.png pixels
+expect_text report '1 released, 0 repaired, 0 withheld'
+
+# Its temporary files and what it prints stay private.
+expect_exit 1 sh -c 'cat in/a.dcm | tee "$(mktemp)" ~/history; umask; stat -c "folder %a" ..'
+expect_released
+expect_text report 'withheld file   0600 "tmp/tmp.'
+expect_text report 'withheld file   0600 "home/history": it contains the marker "DOE^JANE"'
+expect_text run/private/converter.log 0077
+expect_text run/private/converter.log 'folder 700'
+[ "$(stat -c %a run/private/converter.log)" = 600 ] || fail "the log isn't private"
+
+# Harmless modes are repaired, and the rest are withheld.
+expect_exit 1 sh -ec 'cd out; mkdir -m 1777 d; touch d/open.csv locked.png setuid.png; mkfifo pipe.png
+  chmod 777 d/open.csv; chmod 0 locked.png; chmod 4600 setuid.png'
+expect_released 'd d 755' 'd/open.csv f 640' 'locked.png f 644'
+expect_text report '1 released, 2 repaired, 2 withheld'
+
+# Hard links: to a marker, between two rules, and to a file outside.
+echo secret > outside
+expect_exit 1 sh -ec 'cd out; ln ../in/a.dcm a.png; ln a.png b.csv
+  touch c.png; ln c.png d.csv; ln "$0" e.png' "$PWD/outside"
+expect_released 'c.png f 640' 'd.csv f 640'
+expect_text report '"out/e.png": it has a hard link outside'
+
+# Symbolic links. Following the one to the pipe would hang.
+mkfifo trap
+expect_exit 1 sh -ec 'cd out; touch a.png; ln -s ./a.png good.png; ln -s "$0/trap" trap.png
+  ln -s "$0" folder.png; ln -s ../in/a.dcm input.png; ln -s folder.png/outside through.png' "$PWD"
+expect_released 'a.png f 644' 'good.png l 777'
+expect_text report '2 released, 0 repaired, 4 withheld'
+
+# out/ itself is replaced by a link.
+mkdir elsewhere
+touch elsewhere/a.png
+expect_exit 1 sh -ec 'rmdir out; ln -s "$0" out' "$PWD/elsewhere"
+expect_released
+
+# Names that aren't UTF-8, or that have control characters.
+expect_exit 0 sh -ec 'cd out; name=$(printf "a\377\n\033.png"); touch "$name"; ln -s "$name" b.png'
+[ -f "run/released/$(printf 'a\377\n\033.png')" ] && [ -f run/released/b.png ] || fail "a name changed"
+[ "$(wc -l < report)" = 3 ] || fail "a name broke its line"
+
+# A mistake in the command line runs nothing.
+expect_exit 2 --input missing true
+expect_exit 2 --policy scans/a.dcm true
+expect_exit 2 --into scans/run true
+expect_exit 2 --into elsewhere true
+[ ! -e scans/run ] && [ -e elsewhere/a.png ] || fail "a refused run changed something"
