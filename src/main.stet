@@ -105,7 +105,11 @@ fn run(options: Options) -> Report {
   }
 
   {
-    convert(options, folder)
+    convert(options, folder) catch e {
+      folder.check_still_closed()
+      fail e
+    }
+
     folder.check_still_closed()
     rulings = rules.decide(policy, survey(folder.work(), policy.markers))
     release.publish(folder, policy, rulings)

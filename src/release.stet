@@ -19,10 +19,7 @@ pub fn publish(run: RunFolder, policy: Policy, rulings: [Ruling]) {
     fill_stage returned _ and io.Folder.sync_tree returned _
   }
 
-  // Anything that the converter put there would be released unchecked.
-  if run.private.exists("stage") { fail run.private.error("stage", :exists) }
-  run.private.make_folders("stage", mode: 0o700, durable: false)
-  stage = run.private.subfolder("stage")
+  stage = run.new_stage()
   fill_stage(stage, run.work(), policy, rulings)
   stage.sync_tree()
   run.private.rename_new("stage", "released", into: run.top) catch e {

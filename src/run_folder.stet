@@ -48,6 +48,15 @@ fn remove_default_acl(folder: io.Folder) {
 
 pub fn RunFolder.work(self) -> io.Folder { @private.subfolder("work") }
 
+// Makes an empty folder to build the release in. It takes nothing from the converter, which may
+// have left files under that name, or a default ACL on private/.
+pub fn RunFolder.new_stage(self) -> io.Folder {
+  if @private.exists("stage") { fail @private.error("stage", :exists) }
+  remove_default_acl(@private)
+  @private.make_folders("stage", mode: 0o700, durable: false)
+  @private.subfolder("stage")
+}
+
 fn RunFolder.is_closed(self) -> Bool { (file_details.metadata_of(@private).mode & 0o077) == 0 }
 
 // Fails if private/ has been opened to other users, after closing it again.

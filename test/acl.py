@@ -1,0 +1,47 @@
+#!/usr/bin/env python3
+"""Checks that no ACL or extended attribute gives access, or carries data, past the policy."""
+import errno
+import json
+import os
+import struct
+import subprocess
+import sys
+from pathlib import Path
+
+# Full access for the owner, user 1234, the group, the mask and others, in Linux's encoding.
+ACL = struct.pack("<I", 2) + b"".join(
+    struct.pack("<HHi", tag, 7, user) for tag, user in [(1, -1), (2, 1234), (4, -1), (16, -1), (32, -1)]
+)
+CONVERTER = f"""
+import os
+open("out/a.png", "w").close()
+assert os.stat("out/a.png").st_mode & 0o777 == 0o600, "an ACL overrode the creation mask"
+os.setxattr("out/a.png", "system.posix_acl_access", {ACL!r})
+os.setxattr("out/a.png", "user.patient", b"DOE")
+os.setxattr("out", "system.posix_acl_default", {ACL!r})
+os.setxattr("..", "system.posix_acl_default", {ACL!r})
+"""
+
+os.mkdir("shared")
+try:
+    os.setxattr("shared", "system.posix_acl_default", ACL)
+    os.setxattr("shared", "user.probe", b"")
+except OSError as error:
+    if error.errno != errno.ENOTSUP:
+        raise
+    Path(os.environ["SKIP_FILE"]).write_text("this disk has no ACLs or extended attributes")
+    sys.exit(0)
+
+Path("a.dcm").write_text("DOE")
+Path("policy.json").write_text(
+    json.dumps({"markers": ["DOE"], "release": [{"pattern": "*.png", "mode": "0640"}]})
+)
+subprocess.run(
+    [os.environ["PROGRAM"], "--policy", "policy.json", "--input", "a.dcm", "--into", "shared/run"]
+    + [sys.executable, "-c", CONVERTER],
+    check=True,
+)
+
+for path, mode in [("shared/run/released", 0o700), ("shared/run/released/a.png", 0o640)]:
+    assert os.stat(path).st_mode & 0o7777 == mode, path
+    assert [name for name in os.listxattr(path) if not name.startswith("security.")] == [], path
