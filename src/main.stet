@@ -5,12 +5,14 @@ import sockets
 import system
 import ./converter { Converter, Crash }
 import ./inputs
+import ./items { Item }
 import ./policy { InvalidPolicy, Policy }
 import ./release
 import ./report { Report }
 import ./rules
 import ./run_folder { FolderOpened, RunFolder }
-import ./survey { survey }
+import ./survey { scan_file, survey }
+import ./warnings
 
 // Results are only released after a clean run, behind a folder that's still closed.
 claim before release.publish(_, _, _) {
@@ -88,10 +90,32 @@ fn convert(options: Options, folder: RunFolder) {
     timeout: options.timeout else forever,
   }
 
-  log: Path = "{options.into.path()}/private/converter.log"
+  log = run_folder.log_path(options.into.path())
   (_, signal) =
     sockets.until_signal([:int, :term, :hup], 10s, () => converter.run(command, folder.work(), log))
   if signal is not none { fail Crash.interrupted }
+}
+
+// `given` is what the working folder holds beforehand.
+fn convert_and_release(
+  options: Options,
+  policy: Policy,
+  folder: RunFolder,
+  given: [Item],
+) -> Report {
+  convert(options, folder) catch e {
+    folder.check_still_closed()
+    fail e
+  }
+
+  folder.check_still_closed()
+  rulings = rules.decide(policy, survey(folder.work(), policy.markers))
+  var report = Report.new(rulings, given)
+  report.warn(warnings.about_input(policy.markers.all, given))
+  report.warn(warnings.about_log(scan_file(folder.log, policy.markers)))
+
+  release.publish(folder, policy, rulings)
+  report
 }
 
 fn run(options: Options) -> Report {
@@ -104,17 +128,7 @@ fn run(options: Options) -> Report {
     fail Failure { status: :not_set_up, message: "{e}" }
   }
 
-  {
-    convert(options, folder) catch e {
-      folder.check_still_closed()
-      fail e
-    }
-
-    folder.check_still_closed()
-    rulings = rules.decide(policy, survey(folder.work(), policy.markers))
-    release.publish(folder, policy, rulings)
-    Report.new(rulings, given)
-  } catch e {
+  convert_and_release(options, policy, folder, given) catch e {
     fail match e {
       Crash(crash) => nothing_released(:crashed, crash.message())
       FolderOpened(_) =>

@@ -7,7 +7,7 @@ type Outcome = released | repaired | withheld
 
 data Line { name: Text, outcome: Outcome, text: Text }
 
-pub type Report { lines: List<Line> }
+pub type Report { lines: List<Line>, warnings: List<Text> = [] }
 
 // `given` is what the working folder held before the run. What's still as it was isn't listed.
 pub fn Report.new(rulings: [Ruling], given: [Item]) -> Report {
@@ -32,13 +32,15 @@ fn is_untouched(before: Item, after: Item) -> Bool {
   before.stamp == after.stamp and before.mode == after.mode and not after.is_linked_outside
 }
 
+pub fn Report.warn(edit self, warnings: [Text]) { @warnings.extend(warnings) }
+
 pub fn Report.has_withheld(self) -> Bool { @count(:withheld) > 0 }
 
 fn Report.count(self, outcome: Outcome) -> Int { @lines.count(line => line.outcome == outcome) }
 
 pub fn Report.text_lines(self) -> List<Text> {
   totals = Outcome.all.map(outcome => "{@count(outcome)} {outcome.name}").join(", ")
-  @lines.map(line => copy line.text) + [totals]
+  @lines.map(line => copy line.text) + @warnings.map(warning => "warning: {warning}") + [totals]
 }
 
 fn line_for(item: Item, decision: Decision) -> Line {

@@ -9,10 +9,14 @@
 import file_details
 import io
 
-pub const log_name = "converter.log"
-pub const work_folders: List<Text> = ["in", "out", "tmp", "home"]
+const work_folders: List<Text> = ["in", "out", "tmp", "home"]
 
-pub type RunFolder { pub readonly top: io.Folder, pub readonly private: io.Folder }
+pub type RunFolder {
+  pub readonly top: io.Folder,
+  pub readonly private: io.Folder,
+  // It's opened before the run, so it's the same file whatever the converter does to its name.
+  pub readonly log: io.File,
+}
 
 // The converter gave other users access to private/, so they may have read or changed its files.
 pub data FolderOpened {}
@@ -29,12 +33,15 @@ pub fn RunFolder.create(path: Path) -> RunFolder {
     private.make_folders("work/{name}", mode: 0o700, durable: false)
   }
 
-  run = RunFolder { top, private }
+  private.save_new("converter.log", [], mode: 0o600, durable: false)
+  run = RunFolder { top, private, log: private.open("converter.log") }
 
   // Some disks, such as FAT, ignore modes.
   if not run.is_closed() { fail run.top.error("private", :unsupported) }
   run
 }
+
+pub fn log_path(run: Path) -> Path { "{run}/private/converter.log" }
 
 // An inherited default ACL would override the creation mask, and would give its users access to the
 // release that the policy's modes don't show. Linux removes an ACL that's set to have no entries.

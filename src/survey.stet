@@ -84,7 +84,7 @@ fn kind_of(work: io.Folder, name: Str, metadata: Metadata) -> Kind {
   }
 }
 
-fn scan_file(file: io.File, markers: Markers) -> List<Marker> {
+pub fn scan_file(file: io.File, markers: Markers) -> List<Marker> {
   var scan = markers.start_scan()
   file.read_with(piece => scan.add(piece))
   scan.found()

@@ -17,6 +17,7 @@ expect_exit 1 sh -c 'cat in/a.dcm | tee "$(mktemp)" ~/history; umask; stat -c "f
 expect_released
 expect_text report 'withheld file   0600 "tmp/tmp.'
 expect_text report 'withheld file   0600 "home/history": it contains the marker "DOE^JANE"'
+expect_text report 'warning: the converter printed the marker'
 expect_text run/private/converter.log 0077
 expect_text run/private/converter.log 'folder 700'
 [ "$(stat -c %a run/private/converter.log)" = 600 ] || fail "the log isn't private"
