@@ -53,7 +53,14 @@ fn remove_default_acl(folder: io.Folder) {
   }
 }
 
-pub fn RunFolder.work(self) -> io.Folder { @private.subfolder("work") }
+// Opens work/, even if the converter has left it unreadable.
+pub fn RunFolder.work(self) -> io.Folder {
+  if file_details.metadata_in(@private, "work")?.kind is some(:folder) {
+    file_details.set_metadata(@private, "work", mode: 0o700)
+  }
+
+  @private.subfolder("work")
+}
 
 // Makes an empty folder to build the release in. It takes nothing from the converter, which may
 // have left files under that name, or a default ACL on private/.

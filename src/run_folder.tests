@@ -27,3 +27,18 @@ test "a private folder that was opened is noticed, and closed again" {
   expect run.check_still_closed() fails FolderOpened {}
   expect mode_of("run/private") == 0o700
 }
+
+test "the working folder can be listed whatever mode it was left with" {
+  run = RunFolder.create("run")
+  file_details.chmod("run/private/work", 0)
+  expect run.work().list_names() == ["home", "in", "out", "tmp"]
+}
+
+test "a link in place of the working folder isn't followed" {
+  run = RunFolder.create("run")
+  io.make_folders("elsewhere")
+  run.private.remove_tree("work")
+  file_details.make_symlink("../../elsewhere", "run/private/work")
+  expect run.work() fails io.Error { reason: :link, .. }
+  expect mode_of("elsewhere") == 0o755
+}

@@ -18,7 +18,6 @@ pub fn survey(work: io.Folder, markers: Markers) -> List<Item> {
 
 fn find_inodes(work: io.Folder) -> List<Inode> {
   var inodes = Map<(Int, Int), Inode>(), unlisted: List<Text> = [""]
-  restore_access(work, "", file_details.metadata_of(work), 0o700)
   while unlisted.pop() is some(folder) {
     for child in work.list_names(folder) {
       name = if folder.is_empty() { copy child } else { "{folder}/{child}" }
@@ -36,8 +35,9 @@ fn find_inodes(work: io.Folder) -> List<Inode> {
 }
 
 // A converter may leave a mode such as 0000, which would keep even the owner from inspecting it.
+// The sticky bit goes too, since in a folder like /tmp the runtime won't change a hard-linked file.
 fn restore_access(work: io.Folder, name: Str, metadata: Metadata, owner_bits: Int) {
-  mode = metadata.mode | owner_bits
+  mode = (metadata.mode | owner_bits) & ~0o1000
   if mode != metadata.mode { file_details.set_metadata(work, name, mode: mode) }
 }
 

@@ -48,10 +48,20 @@ test "a mode of 0000 hides nothing, and is reported as it was found" {
   work = io.Folder.open_or_create("work")
   work.make_folders("locked")
   work.save("locked/a", "DOE")
-  for name in ["locked/a", "locked", ""] { file_details.set_metadata(work, name, mode: 0) }
+  for name in ["locked/a", "locked"] { file_details.set_metadata(work, name, mode: 0) }
 
   item = surveyed(work, "locked/a")
   expect item.mode == 0 and item.markers == ["DOE"]
+}
+
+test "an unreadable hard link in a sticky, open folder is still scanned" {
+  work = io.Folder.open_or_create("work")
+  work.make_folders("tmp")
+  work.save("tmp/a", "DOE", mode: 0o200)
+  file_details.make_hard_link_in(work, "tmp/a", "tmp/b")
+  file_details.set_metadata(work, "tmp", mode: 0o1777)
+
+  expect surveyed(work, "tmp/b").markers == ["DOE"]
 }
 
 test "a named pipe and a file that's still being written are noticed" {
