@@ -6,6 +6,7 @@ import file_details
 import io
 import ./items { Item, Stamp, result_path }
 import ./markers { Markers }
+import ./modes { Permissions }
 import ./policy { Policy }
 import ./rules { Decision, Ruling }
 import ./run_folder { RunFolder }
@@ -30,15 +31,23 @@ pub fn publish(run: RunFolder, policy: Policy, rulings: [Ruling]) {
 
 fn fill_stage(stage: io.Folder, work: io.Folder, policy: Policy, rulings: [Ruling]) {
   file_details.set_metadata(stage, mode: policy.folder_mode)
+
+  // Folders are still in the survey's order, so each comes after the one that holds it.
   for ruling in rulings {
     for decision in ruling.decisions {
-      :folder(mode) = decision.verdict else continue
-      stage.make_folders(path_of(decision), mode: 0o700, durable: false)
-      file_details.set_metadata(stage, path_of(decision), mode: mode)
+      if decision.verdict is :folder(mode) { stage_folder(stage, path_of(decision), mode) }
     }
   }
 
   for ruling in rulings { stage_names(stage, work, policy.markers, ruling) }
+}
+
+// Given the whole path, make_folders would visit every level, which is very slow in a deep tree.
+fn stage_folder(stage: io.Folder, path: Str, mode: Permissions) {
+  stage.with_parent(path, (parent, name) => {
+    parent.make_folders(name, mode: 0o700, durable: false)
+    file_details.set_metadata(parent, name, mode: mode)
+  })
 }
 
 // A file is copied under its first released name, and its other names are hard links to that copy.
