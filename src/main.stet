@@ -10,7 +10,7 @@ import ./policy { InvalidPolicy, Policy }
 import ./release
 import ./report { Report }
 import ./rules
-import ./run_folder { FolderOpened, RunFolder }
+import ./run_folder { FolderOpened, RunFolder, Strayed }
 import ./survey { scan_file, survey }
 import ./warnings
 
@@ -109,6 +109,7 @@ fn convert_and_release(
   }
 
   folder.check_still_closed()
+  folder.check_no_strays()
   rulings = rules.decide(policy, survey(folder.work(), policy.markers))
   var report = Report.new(rulings, given)
   report.warn(warnings.about_input(policy.markers.all, given))
@@ -133,6 +134,8 @@ fn run(options: Options) -> Report {
       Crash(crash) => nothing_released(:crashed, crash.message())
       FolderOpened(_) =>
         nothing_released(:crashed, "the converter opened the private folder to other users")
+      Strayed(stray) =>
+        nothing_released(:crashed, "the converter left {stray.path} outside its working folder")
       io.Error(cause) => nothing_released(:not_checked, "{cause}")
       release.Unconfirmed(failure) => Failure {
         status: :not_checked,

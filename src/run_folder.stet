@@ -21,6 +21,9 @@ pub type RunFolder {
 // The converter gave other users access to private/, so they may have read or changed its files.
 pub data FolderOpened {}
 
+// The converter wrote beside its working folder, where the survey wouldn't see it.
+pub data Strayed { path: Text }
+
 // Fails if the path is taken, so two runs never share a folder.
 pub fn RunFolder.create(path: Path) -> RunFolder {
   file_details.make_folder(path, 0o755)
@@ -78,4 +81,15 @@ pub fn RunFolder.check_still_closed(self) {
   if @is_closed() { return }
   file_details.set_metadata(@private, mode: 0o700)
   fail FolderOpened {}
+}
+
+pub fn RunFolder.check_no_strays(self) {
+  check_holds_only(@top, ["private"])
+  check_holds_only(@private, ["work", "converter.log"])
+}
+
+fn check_holds_only(folder: io.Folder, expected: [Str]) {
+  for name in folder.list_names() {
+    if not expected.has(name) { fail Strayed { path: folder.name_of(name) } }
+  }
 }

@@ -37,6 +37,9 @@ expect_crash "couldn't be started" ./missing
 expect_crash 'time limit' --timeout 200ms sleep 60
 expect_crash 'time limit' --timeout 200ms sh -c 'setsid sleep 60 &'
 
+expect_crash 'left run/private/copy outside' cp in/a.dcm ../copy
+expect_crash 'left run/copy outside' cp in/a.dcm ../../copy
+
 # The private folder is closed again, however the converter ends.
 for code in 0 1; do
   expect_crash 'opened the private folder' sh -c "touch out/a.png; chmod 755 ..; exit $code"
