@@ -124,11 +124,6 @@ fn verdict_for(
   mode: Permissions,
   released: Released,
 ) -> Verdict {
-  // Withholding everything would be safe, but useless.
-  claim if is_clean_result(policy, item, name) and policy.markers.found_in(name).is_empty() {
-    result == :file(mode)
-  }
-
   var reasons = objections(policy, item, name)
   path = result_path(name) else return :withheld(reasons)
   if item.kind is not :folder and policy.mode_for(path) is none { reasons.push(:unlisted) }
@@ -183,6 +178,16 @@ pub fn decide(policy: Policy, found: [Item]) -> List<Ruling> {
 
   claim every ruling in result { ruling.is_safe(policy) }
 
+  // Withholding everything would be safe, but useless.
+  claim every ruling in result {
+    every decision in ruling.decisions {
+      if is_clean_result(policy, ruling.item, decision.name)
+          and policy.markers.found_in(decision.name).is_empty() {
+        decision.verdict is :file(_)
+      }
+    }
+  }
+
   in_turn = found.sorted_by(item => turn(item.kind))
   var rulings = List<Ruling>(), released = Released {}
   for at, item in in_turn {
@@ -194,4 +199,15 @@ pub fn decide(policy: Policy, found: [Item]) -> List<Ruling> {
   }
 
   rulings
+}
+
+// The harm that the rules are there to prevent: whatever modes the converter left, outsiders get no
+// access to a file unless the policy gives them some, and a marked file never gets out.
+pub proof fn nothing_leaks(policy: Policy, found: [Item]) {
+  require every rule in policy.rules { (rule.mode & 0o007) == 0 }
+  claim every ruling in decide(policy, found) {
+    every decision in ruling.decisions {
+      if decision.verdict is :file(mode) { (mode & 0o7007) == 0 and ruling.item.markers.is_empty() }
+    }
+  }
 }
