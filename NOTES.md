@@ -3,6 +3,7 @@
 ## Open questions
 - **How closed is a "closed folder"?** I took it to mean closed to other users. The converter is treated as careless and not as hostile, so it isn't sandboxed: a file that it writes to a fixed path elsewhere gets the strict mask, but isn't seen.
 - **Should markers be found inside compressed or encoded results?** They aren't. A marker inside a .nii.gz, or drawn into an image's pixels, is missed.
+- **Is a policy's mode a ceiling, or the mode to give?** It's the mode to give. The strict mask makes results 0600, so under a ceiling they'd stay private after their release.
 
 ## Rules that always hold
 1. Nothing is released with broader permissions than its policy allows.
@@ -10,4 +11,20 @@
 3. Links leading outside the folder are never followed or released.
 4. A crashed run releases nothing, whether it's the converter that crashes or the wrapper.
 5. No other user can see a result until its writers have ended and it has been checked.
-6. Everything that the converter left gets a decision, and the report explains it.
+6. Everything that a finished converter left in its folder gets a decision, and the report explains it.
+
+## Other rules
+- The wrapper waits for every process that the converter starts, with no time limit unless `--timeout` gives one.
+- A run has crashed if the converter, or any of its processes that outlives its parent, ends with anything but exit code 0. The rest are then killed, and nothing is inspected or reported but the cause.
+- SIGINT, SIGTERM and SIGHUP stop the converter's processes. If the wrapper gets SIGKILL, the converter is killed, but its own children may run on.
+- The converter has no standard input, terminal, core dumps or `XDG_` variables. Paths in its arguments start from its working folder.
+- Any mode is harmless and is replaced, except set-user-ID or set-group-ID on a file.
+- A symbolic link needs a rule of its own, and has to lead straight to a released file. Links to folders or to other links are withheld.
+- A folder is released only if something in it is. A finished run always makes released/, even if it's empty.
+- A file that an unrelated process still has open for writing is withheld, where the disk can tell.
+- A marker in a name withholds only that name, since the file's contents are clean.
+- Anything that's left in the working folder outside out/ counts as withheld, and so does an input that was changed.
+- Released files are copies, without the originals' owners, times, ACLs, extended attributes or holes.
+- To inspect private/, the wrapper restores its owner's access and clears sticky bits. The report shows the modes as they were found.
+- An input folder that holds a symbolic link or a special file is refused.
+- The report quotes markers, since the data is made up. It warns of an input with no marker, a marker in no input, and a marker that the converter printed. Warnings don't change the exit code.
