@@ -14,9 +14,13 @@ import ./run_folder { FolderOpened, RunFolder, Strayed }
 import ./survey { scan_file, survey }
 import ./warnings
 
-// Results are only released after a clean run, behind a folder that's still closed.
+// Results are only released after a clean run, and after these checks of what it left behind.
 claim before release.publish(_, _, _) {
-  converter.run returned _ and RunFolder.check_still_closed returned _
+  convert returned _ and converter.run returned _ and after converter.run returned _ {
+    RunFolder.check_still_closed returned _
+      and RunFolder.check_no_strays returned _
+      and survey returned _
+  }
 }
 
 // Runs a converter in a closed folder, where it reads in/ and writes out/, and then releases the

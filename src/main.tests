@@ -1,0 +1,66 @@
+// Runs the real main on a simulated machine.
+import exec { Script }
+import file_details
+import server/scenarios { CommandResult, main_host, start_command }
+
+with scenarios
+
+const policy_text = `{"markers": ["DOE"], "release": [{"pattern": "*.png", "mode": "0640"}]}`
+
+const arguments = "--policy policy.json --input scan.dcm --into run convert"
+
+fn on_machine(scene: fn()) {
+  files: [(Str, [u8]); 2] = [("policy.json", policy_text), ("scan.dcm", "DOE pixels")]
+  scenarios.run(main, autostart: false, files: files, scene)
+}
+
+// Runs a converter that makes out/a.png, does `act` in its working folder, and exits with `code`.
+fn run_converter(code: Int, act: fn(io.Folder) fails io.Error) -> CommandResult {
+  Exec.register("convert", Script { steps: [:sleep(1s)], code })
+  process = start_command(arguments)
+  scenarios.wait_for(10s, () => not Exec.calls.is_empty())
+  main_host().run_function(() => {
+    work = io.Folder.open_to_edit("run/private/work")
+    work.save("out/a.png", "pixels", mode: 0o600)
+    act(work)
+  })
+
+  exit_code = process.wait_for_exit(1m) else panic("it didn't end")
+  CommandResult { exit_code, stdout: process.stdout(), stderr: process.stderr() }
+}
+
+fn mode_of(path: Path) -> Int? {
+  main_host().run_function(() => file_details.metadata(path, false)?.mode)
+}
+
+fn refusal(why: Str) -> CommandResult {
+  CommandResult { exit_code: 3, stderr: "airlock: nothing was released: {why}\n" }
+}
+
+test "a tidy converter's result is released and explained" {
+  on_machine(() => {
+    result = run_converter(0, _ => {})
+    expect result.exit_code == 0 and result.stderr == ""
+    expect result.stdout.lines() == [
+      `released file   0600 "out/a.png": it's listed and has no marker, so it gets the policy's mode 0640`,
+      "1 released, 0 repaired, 0 withheld",
+    ]
+    expect mode_of("run/released/a.png") == 0o640
+  })
+}
+
+test "a converter that fails releases nothing" {
+  on_machine(() => {
+    expect run_converter(7, _ => {}) == refusal("the converter exited with code 7")
+    expect mode_of("run/released") is none
+  })
+}
+
+test "a file beside the working folder stops the release" {
+  on_machine(() => {
+    stray: Path = each("run/copy", "run/private/copy", "run/private/stage")
+    expect run_converter(0, _ => io.save(stray, "DOE"))
+      == refusal("the converter left {stray} outside its working folder")
+    expect mode_of("run/released") is none
+  })
+}
