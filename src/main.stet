@@ -136,8 +136,10 @@ fn run(options: Options) -> Report {
   convert_and_release(options, policy, folder, given) catch e {
     fail match e {
       Crash(crash) => nothing_released(:crashed, crash.message())
-      FolderOpened(_) =>
+      FolderOpened(:private) =>
         nothing_released(:crashed, "the converter opened the private folder to other users")
+      FolderOpened(:top) =>
+        nothing_released(:crashed, "the converter opened the --into folder to other users")
       Strayed(stray) =>
         nothing_released(:crashed, "the converter left {stray.path} outside its working folder")
       io.Error(cause) => nothing_released(:not_checked, "{cause}")

@@ -64,3 +64,17 @@ test "a file beside the working folder stops the release" {
     expect mode_of("run/released") is none
   })
 }
+
+test "folders that were opened are closed again, however the converter ends" {
+  on_machine(() => {
+    (opened, title): (List<Path>, Str) =
+      each((["run"], "--into"), (["run/private"], "private"), (["run", "run/private"], "private"))
+    result = run_converter(each(0, 1), _ => {
+      for path in opened { file_details.chmod(path, 0o777) }
+    })
+
+    expect result == refusal("the converter opened the {title} folder to other users")
+    expect mode_of("run") == 0o755 and mode_of("run/private") == 0o700
+    expect mode_of("run/released") is none
+  })
+}

@@ -8,6 +8,7 @@
 // work/ is a level below private/ so that a converter's `chmod -R a+rX .` exposes nothing.
 import file_details
 import io
+import unix { Metadata }
 
 const work_folders: List<Text> = ["in", "out", "tmp", "home"]
 
@@ -16,10 +17,14 @@ pub type RunFolder {
   pub readonly private: io.Folder,
   // It's opened before the run, so it's the same file whatever the converter does to its name.
   pub readonly log: io.File,
+  // How those two folders stood before the converter started.
+  top_before: Metadata,
+  private_before: Metadata,
 }
 
-// The converter gave other users access to private/, so they may have read or changed its files.
-pub data FolderOpened {}
+// The converter gave other users access to a folder. In private/ they may have read or changed its
+// files, and in the one above it they could swap released/ for their own.
+pub type FolderOpened = private | top
 
 // The converter wrote beside its working folder, where the survey wouldn't see it.
 pub data Strayed { path: Text }
@@ -37,10 +42,16 @@ pub fn RunFolder.create(path: Path) -> RunFolder {
   }
 
   private.save_new("converter.log", [], mode: 0o600, durable: false)
-  run = RunFolder { top, private, log: private.open("converter.log") }
+  run = RunFolder {
+    top,
+    private,
+    log: private.open("converter.log"),
+    top_before: file_details.metadata_of(top),
+    private_before: file_details.metadata_of(private),
+  }
 
   // Some disks, such as FAT, ignore modes.
-  if not run.is_closed() { fail run.top.error("private", :unsupported) }
+  if (run.private_before.mode & 0o077) != 0 { fail run.top.error("private", :unsupported) }
   run
 }
 
@@ -74,13 +85,23 @@ pub fn RunFolder.new_stage(self) -> io.Folder {
   @private.subfolder("stage")
 }
 
-fn RunFolder.is_closed(self) -> Bool { (file_details.metadata_of(@private).mode & 0o077) == 0 }
-
-// Fails if private/ has been opened to other users, after closing it again.
+// Fails if private/ or the folder above it has been opened to other users, after closing both.
 pub fn RunFolder.check_still_closed(self) {
-  if @is_closed() { return }
-  file_details.set_metadata(@private, mode: 0o700)
-  fail FolderOpened {}
+  was_top_open = close_again(@top, @top_before)
+  if close_again(@private, @private_before) { fail FolderOpened.private }
+  if was_top_open { fail FolderOpened.top }
+}
+
+// Returns whether the folder had been opened.
+fn close_again(folder: io.Folder, before: Metadata) -> Bool {
+  if not is_opened(before, file_details.metadata_of(folder)) { return false }
+  file_details.set_metadata(folder, mode: before.mode, user: before.user, group: before.group)
+  true
+}
+
+// An ACL that gives access shows here too, since its mask is the mode's group bits.
+fn is_opened(before: Metadata, now: Metadata) -> Bool {
+  (now.mode & ~before.mode & 0o077) != 0 or now.user != before.user or now.group != before.group
 }
 
 pub fn RunFolder.check_no_strays(self) {

@@ -24,8 +24,25 @@ test "a disk that ignores modes is refused" {
 test "a private folder that was opened is noticed, and closed again" {
   run = RunFolder.create("run")
   file_details.chmod("run/private", each(0o701, 0o750))
-  expect run.check_still_closed() fails FolderOpened {}
+  expect run.check_still_closed() fails FolderOpened.private
   expect mode_of("run/private") == 0o700
+}
+
+test "the folder above it is noticed too, and gets back the mode that the caller's mask gave it" {
+  Fs.default_umask = 0o027
+  run = RunFolder.create("run")
+  file_details.chmod("run", each(0o777, 0o770, 0o755, 0o1777))
+  expect run.check_still_closed() fails FolderOpened.top
+  expect mode_of("run") == 0o750
+}
+
+test "a folder that was given to another user or group is taken back" {
+  run = RunFolder.create("run")
+  path: Path = each("run", "run/private")
+  (user, group) = each((1234, 0), (0, 1234))
+  file_details.chown(path, user, group)
+  expect run.check_still_closed() fails FolderOpened(_)
+  expect file_details.metadata(path, false) is some(found) and (found.user, found.group) == (0, 0)
 }
 
 test "the working folder can be listed whatever mode it was left with" {

@@ -40,10 +40,13 @@ expect_crash 'time limit' --timeout 200ms sh -c 'setsid sleep 60 &'
 expect_crash 'left run/private/copy outside' cp in/a.dcm ../copy
 expect_crash 'left run/copy outside' cp in/a.dcm ../../copy
 
-# The private folder is closed again, however the converter ends.
+# The private folder and the one above it are closed again, however the converter ends.
+umask 022
 for code in 0 1; do
   expect_crash 'opened the private folder' sh -c "touch out/a.png; chmod 755 ..; exit $code"
   [ "$(stat -c %a run/private)" = 700 ] || fail "the folder was left open"
+  expect_crash 'opened the --into folder' sh -c "touch out/a.png; chmod 777 ../..; exit $code"
+  [ "$(stat -c %a run)" = 755 ] || fail "the --into folder was left open"
 done
 
 # A daemon that writes only after the converter has gone is waited for, and its crash counts.
