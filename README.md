@@ -39,7 +39,7 @@ What was released or repaired is now in run/released/. Everything that the conve
 | 0 | Nothing was withheld. |
 | 1 | Something was withheld, and the rest was released. |
 | 2 | The run couldn't be set up, so the converter wasn't started. |
-| 3 | The converter didn't start, failed, timed out, opened private/ or the `--into` folder, or wrote beside its working folder. Nothing was released. |
+| 3 | The converter didn't start, failed, timed out, opened or changed private/ or the `--into` folder, even for a moment, or wrote beside its working folder. Nothing was released. |
 | 4 | Inspecting or releasing failed. Nothing was released, unless the message says that the release may not have been saved. |
 
 ## The policy

@@ -10,7 +10,7 @@ import ./policy { InvalidPolicy, Policy }
 import ./release
 import ./report { Report }
 import ./rules
-import ./run_folder { FolderOpened, RunFolder, Strayed }
+import ./run_folder { FolderOpened, FolderTouched, RunFolder, Strayed }
 import ./survey { scan_file, survey }
 import ./warnings
 
@@ -19,6 +19,7 @@ claim before release.publish(_, _, _) {
   convert returned _ and converter.run returned _ and after converter.run returned _ {
     RunFolder.check_still_closed returned _
       and RunFolder.check_no_strays returned _
+      and RunFolder.check_untouched returned _
       and survey returned _
   }
 }
@@ -114,6 +115,7 @@ fn convert_and_release(
 
   folder.check_still_closed()
   folder.check_no_strays()
+  folder.check_untouched()
   rulings = rules.decide(policy, survey(folder.work(), policy.markers))
   var report = Report.new(rulings, given)
   report.warn(warnings.about_input(policy.markers.all, given))
@@ -140,6 +142,10 @@ fn run(options: Options) -> Report {
         nothing_released(:crashed, "the converter opened the private folder to other users")
       FolderOpened(:top) =>
         nothing_released(:crashed, "the converter opened the --into folder to other users")
+      FolderTouched(touched) => nothing_released(
+        :crashed,
+        "the converter changed {touched.path}, and may have opened it to other users for a time",
+      )
       Strayed(stray) =>
         nothing_released(:crashed, "the converter left {stray.path} outside its working folder")
       io.Error(cause) => nothing_released(:not_checked, "{cause}")

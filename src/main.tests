@@ -78,3 +78,17 @@ test "folders that were opened are closed again, however the converter ends" {
     expect mode_of("run/released") is none
   })
 }
+
+test "a folder that was opened and closed again stops the release" {
+  on_machine(() => {
+    (path, mode): (Path, Int) = each(("run", 0o755), ("run/private", 0o700))
+    result = run_converter(0, _ => {
+      file_details.chmod(path, 0o777)
+      file_details.chmod(path, mode)
+    })
+
+    expect result
+      == refusal("the converter changed {path}, and may have opened it to other users for a time")
+    expect mode_of("run/released") is none
+  })
+}

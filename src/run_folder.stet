@@ -8,6 +8,7 @@
 // work/ is a level below private/ so that a converter's `chmod -R a+rX .` exposes nothing.
 import file_details
 import io
+import tasks
 import unix { Metadata }
 
 const work_folders: List<Text> = ["in", "out", "tmp", "home"]
@@ -25,6 +26,9 @@ pub type RunFolder {
 // The converter gave other users access to a folder. In private/ they may have read or changed its
 // files, and in the one above it they could swap released/ for their own.
 pub type FolderOpened = private | top
+
+// The converter changed one of those folders and put it back, so it may have been open for a time.
+pub data FolderTouched { path: Text }
 
 // The converter wrote beside its working folder, where the survey wouldn't see it.
 pub data Strayed { path: Text }
@@ -52,7 +56,22 @@ pub fn RunFolder.create(path: Path) -> RunFolder {
 
   // Some disks, such as FAT, ignore modes.
   if (run.private_before.mode & 0o077) != 0 { fail run.top.error("private", :unsupported) }
+  run.wait_for_disk_clock()
   run
+}
+
+// The coarsest disks keep times to the nearest two seconds.
+const longest_tick = 3s
+
+// A change in the same tick of the disk's clock as the last one would get the same time, and so
+// `check_untouched` would miss it. Setting the mode of work/ shows what time a change gets now.
+fn RunFolder.wait_for_disk_clock(self) {
+  last_change = max(@top_before.changed, @private_before.changed)
+  give_up = Clock.monotonic() + longest_tick
+  while file_details.metadata_of(@work()).changed <= last_change {
+    if Clock.monotonic() >= give_up { fail @top.error("private", :unsupported) }
+    _ = tasks.sleep(1ms)
+  }
 }
 
 pub fn log_path(run: Path) -> Path { "{run}/private/converter.log" }
@@ -112,5 +131,18 @@ pub fn RunFolder.check_no_strays(self) {
 fn check_holds_only(folder: io.Folder, expected: [Str]) {
   for name in folder.list_names() {
     if not expected.has(name) { fail Strayed { path: folder.name_of(name) } }
+  }
+}
+
+// Any change to a folder's mode, owner, ACLs or entries moves its status change time, which can't
+// be set back. The time doesn't say what changed, so a harmless change is refused too.
+pub fn RunFolder.check_untouched(self) {
+  check_same_time(@private, @private_before)
+  check_same_time(@top, @top_before)
+}
+
+fn check_same_time(folder: io.Folder, before: Metadata) {
+  if file_details.metadata_of(folder).changed != before.changed {
+    fail FolderTouched { path: folder.name }
   }
 }

@@ -59,3 +59,22 @@ test "a link in place of the working folder isn't followed" {
   expect run.work() fails io.Error { reason: :link, .. }
   expect mode_of("elsewhere") == 0o755
 }
+
+test "a change that's undone at once is noticed, but work inside work/ isn't" {
+  run = RunFolder.create("run")
+  run.work().save("out/a.png", "pixels")
+  file_details.chmod("run/private/work", 0o777)
+  run.check_untouched()
+
+  file_details.chmod("run/private", 0o755)
+  file_details.chmod("run/private", 0o700)
+  run.check_still_closed()
+  expect run.check_untouched() fails FolderTouched { path: "run/private" }
+}
+
+test "a copy that takes the log's name is noticed" {
+  run = RunFolder.create("run")
+  run.private.save("converter.log", "DOE")
+  run.check_no_strays()
+  expect run.check_untouched() fails FolderTouched { path: "run/private" }
+}

@@ -19,7 +19,6 @@ assert os.stat("out/a.png").st_mode & 0o777 == 0o600, "an ACL overrode the creat
 os.setxattr("out/a.png", "system.posix_acl_access", {ACL!r})
 os.setxattr("out/a.png", "user.patient", b"DOE")
 os.setxattr("out", "system.posix_acl_default", {ACL!r})
-os.setxattr("..", "system.posix_acl_default", {ACL!r})
 """
 
 os.mkdir("shared")
@@ -36,12 +35,25 @@ Path("a.dcm").write_text("DOE")
 Path("policy.json").write_text(
     json.dumps({"markers": ["DOE"], "release": [{"pattern": "*.png", "mode": "0640"}]})
 )
-subprocess.run(
-    [os.environ["PROGRAM"], "--policy", "policy.json", "--input", "a.dcm", "--into", "shared/run"]
-    + [sys.executable, "-c", CONVERTER],
-    check=True,
-)
 
+
+def exit_code(into, converter):
+    options = ["--policy", "policy.json", "--input", "a.dcm", "--into", into]
+    return subprocess.run([os.environ["PROGRAM"], *options, sys.executable, "-c", converter]).returncode
+
+
+assert exit_code("shared/run", CONVERTER) == 0
 for path, mode in [("shared/run/released", 0o700), ("shared/run/released/a.png", 0o640)]:
     assert os.stat(path).st_mode & 0o7777 == mode, path
     assert [name for name in os.listxattr(path) if not name.startswith("security.")] == [], path
+
+# An ACL on private/, or on the folder above it, stops the run and is left giving no more access.
+os.umask(0o022)
+for kind in ["access", "default"]:
+    for name, folder in [("private", ".."), ("top", "../..")]:
+        into = f"shared/{kind}-{name}"
+        converter = f'{CONVERTER}os.setxattr("{folder}", "system.posix_acl_{kind}", {ACL!r})'
+        assert exit_code(into, converter) == 3, into
+        assert os.listdir(into) == ["private"], into
+        assert os.stat(into).st_mode & 0o777 == 0o755, into
+        assert os.stat(f"{into}/private").st_mode & 0o777 == 0o700, into
