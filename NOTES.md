@@ -24,7 +24,7 @@
 - A folder is released only if something in it is. A finished run always makes released/, even if it's empty.
 - A file that an unrelated process still has open for writing is withheld, where the disk can tell.
 - A marker in a name withholds only that name, since the file's contents are clean.
-- Anything that's left in the working folder outside out/ counts as withheld, and so does an input that was changed.
+- Anything that's left in the working folder outside out/ counts as withheld, and so does an input file whose contents, time or mode were changed. An input that was removed gets no line, and nor does a new mode on a folder that the converter was given.
 - Released files are copies, without the originals' owners, times, ACLs, extended attributes or holes.
 - To inspect private/, the wrapper restores its owner's access and clears sticky bits. The report shows the modes as they were found.
 - An input folder that holds a symbolic link or a special file is refused.

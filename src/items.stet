@@ -16,6 +16,8 @@ pub data Item {
   is_linked_outside: Bool = false,
   has_writer: Bool = false,
   stamp: Stamp? = none,
+  // A checksum of a file's contents, which shows a change that kept its size and time.
+  checksum: u64? = none,
 }
 
 // Tells whether a file is still the one that was inspected.

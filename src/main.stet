@@ -11,7 +11,7 @@ import ./release
 import ./report { Report }
 import ./rules
 import ./run_folder { FolderOpened, FolderTouched, RunFolder, Strayed }
-import ./survey { scan_file, survey }
+import ./survey { read_contents, survey }
 import ./warnings
 
 // Results are only released after a clean run, and after these checks of what it left behind.
@@ -119,7 +119,7 @@ fn convert_and_release(
   rulings = rules.decide(policy, survey(folder.work(), policy.markers))
   var report = Report.new(rulings, given)
   report.warn(warnings.about_input(policy.markers.all, given))
-  report.warn(warnings.about_log(scan_file(folder.log, policy.markers)))
+  report.warn(warnings.about_log(read_contents(folder.log, policy.markers, _ => {}).markers))
 
   release.publish(folder, policy, rulings)
   report

@@ -92,3 +92,18 @@ test "a folder that was opened and closed again stops the release" {
     expect mode_of("run/released") is none
   })
 }
+
+test "an input that's overwritten is withheld, even with its size and time kept" {
+  on_machine(() => {
+    result = run_converter(0, work => {
+      input = work.open_to_write("in/scan.dcm")
+      before = file_details.metadata_of(input)
+      input.write_at(4, "P")
+      file_details.set_metadata(input, modified: before.modified, accessed: before.accessed)
+    })
+
+    expect result.exit_code == 1
+    expect result.stdout.lines()[0]
+      == `withheld file   0600 "in/scan.dcm": it contains the marker "DOE"; it isn't in out/`
+  })
+}

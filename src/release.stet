@@ -10,6 +10,7 @@ import ./modes { Permissions }
 import ./policy { Policy }
 import ./rules { Decision, Ruling }
 import ./run_folder { RunFolder }
+import ./survey { read_contents }
 
 // The last step failed in a way that may have left the whole release in place, though not durably.
 pub data Unconfirmed { cause: io.Error }
@@ -74,13 +75,11 @@ fn stage_names(stage: io.Folder, work: io.Folder, markers: Markers, ruling: Ruli
 // its stamp. So the very bytes that are copied are scanned again.
 fn copy_checked(original: io.File, item: Item, markers: Markers, duplicate: io.File) {
   check_unchanged(original, item)
-  var scan = markers.start_scan()
-  original.read_with(piece => {
-    scan.add(piece)
-    duplicate.add(piece)
-  })
+  copied = read_contents(original, markers, piece => duplicate.add(piece))
+  if not copied.markers.is_empty() or item.checksum != copied.checksum {
+    fail original.error(:changed)
+  }
 
-  if not scan.found().is_empty() { fail original.error(:changed) }
   check_unchanged(original, item)
 }
 

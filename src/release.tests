@@ -61,11 +61,11 @@ test "a file that changes after its check stops the release" {
   expect released() is none
 }
 
-test "a marker that's slipped in without changing the size or time stops the release" {
+test "a marker or other bytes that are slipped in, keeping the size and time, stop the release" {
   checked = checked_run()
   path: Path = "run/private/work/out/c.png"
   before = metadata(path)
-  io.open_to_write(path).write_at(0, "DOE")
+  io.open_to_write(path).write_at(0, each("DOE", "P"))
   file_details.set_times(path, before.modified, before.accessed)
   expect checked.publish() fails io.Error { reason: :changed, .. }
   expect released() is none

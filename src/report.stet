@@ -29,7 +29,10 @@ pub fn Report.new(rulings: [Ruling], given: [Item]) -> Report {
 
 fn is_untouched(before: Item, after: Item) -> Bool {
   if before.kind is :folder { return after.kind is :folder }
-  before.stamp == after.stamp and before.mode == after.mode and not after.is_linked_outside
+  before.stamp == after.stamp
+    and before.checksum == after.checksum
+    and before.mode == after.mode
+    and not after.is_linked_outside
 }
 
 pub fn Report.warn(edit self, warnings: [Text]) { @warnings.extend(warnings) }

@@ -4,6 +4,7 @@ import file_details
 import io
 import system
 import unix { Metadata }
+import xxh { Xxh64 }
 import ./items { Item, Kind, Stamp }
 import ./markers { Marker, Markers }
 import ./modes { Mode }
@@ -61,7 +62,9 @@ fn examine(work: io.Folder, inode: Inode, markers: Markers) -> Item {
 
     // Not every disk can tell. Either way, a later write can't reach the copy that's released.
     item.has_writer = work.is_open_for_writing(name) is some(true)
-    item.markers = scan_file(work.open(name), markers)
+    contents = read_contents(work.open(name), markers, _ => {})
+    item.markers = contents.markers
+    item.checksum = contents.checksum
   }
 
   item
@@ -84,8 +87,20 @@ fn kind_of(work: io.Folder, name: Str, metadata: Metadata) -> Kind {
   }
 }
 
-pub fn scan_file(file: io.File, markers: Markers) -> List<Marker> {
-  var scan = markers.start_scan()
-  file.read_with(piece => scan.add(piece))
-  scan.found()
+pub data Contents { markers: List<Marker>, checksum: u64 }
+
+// Reads a whole file, and passes each piece on to `forward`.
+pub fn read_contents(
+  file: io.File,
+  markers: Markers,
+  forward: fn([u8]) fails io.Error,
+) -> Contents {
+  var scan = markers.start_scan(), hash = Xxh64.new()
+  file.read_with(piece => {
+    scan.add(piece)
+    hash.add(piece)
+    forward(piece)
+  })
+
+  Contents { markers: scan.found(), checksum: hash.digest() }
 }

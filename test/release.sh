@@ -42,6 +42,11 @@ expect_exit 1 sh -ec 'cd out; touch a.png; ln -s ./a.png good.png; ln -s "$0/tra
 expect_released 'a.png f 644' 'good.png l 777'
 expect_text report '2 released, 0 repaired, 4 withheld'
 
+# An input is overwritten in place, and its time is put back.
+expect_exit 1 sh -ec 'touch -r in/a.dcm tmp/time; printf P | dd of=in/a.dcm bs=1 seek=14 conv=notrunc
+  touch -r tmp/time in/a.dcm; rm tmp/time'
+expect_text report 'withheld file   0600 "in/a.dcm"'
+
 # out/ itself is replaced by a link.
 mkdir elsewhere
 touch elsewhere/a.png
