@@ -28,4 +28,5 @@
 - Released files are copies, without the originals' owners, times, ACLs, extended attributes or holes.
 - To inspect private/, the wrapper restores its owner's access and clears sticky bits. The report shows the modes as they were found.
 - An input folder that holds a symbolic link or a special file is refused.
+- The report is written just before released/ appears. If it can't be, as on a full disk or to a closed pipe, nothing is released, and a reader that's slow delays the release.
 - The report quotes markers, since the data is made up. It warns of an input with no marker, a marker in no input, and a marker that the converter printed. Warnings don't change the exit code.

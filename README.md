@@ -40,7 +40,9 @@ What was released or repaired is now in run/released/. Everything that the conve
 | 1 | Something was withheld, and the rest was released. |
 | 2 | The run couldn't be set up, so the converter wasn't started. |
 | 3 | The converter didn't start, failed, timed out, opened or changed private/ or the `--into` folder, even for a moment, or wrote beside its working folder. Nothing was released. |
-| 4 | Inspecting or releasing failed. Nothing was released, unless the message says that the release may not have been saved. |
+| 4 | Inspecting, writing the report or releasing failed. Nothing was released, whatever the report says, unless the message says that the release may not have been saved. |
+
+A signal, a panic (101) or a lack of memory (102) ends it with another code. released/ is then whole or absent.
 
 ## The policy
 - `markers` are the strings that nothing released may have in its contents, its path or its link's target. They're matched as UTF-8 and UTF-16, ignoring ASCII case.

@@ -107,3 +107,14 @@ test "an input that's overwritten is withheld, even with its size and time kept"
       == `withheld file   0600 "in/scan.dcm": it contains the marker "DOE"; it isn't in out/`
   })
 }
+
+test "nothing is released if the report's reader has gone" {
+  on_machine(() => {
+    Exec.register("convert", Script { steps: [:sleep(1s)] })
+    process = start_command(arguments)
+    process.close_output()
+    expect process.wait_for_exit(1m) == 4
+    expect process.stderr().contains("nothing was released: the report couldn't be written")
+    expect mode_of("run/released") is none
+  })
+}

@@ -15,16 +15,23 @@ import ./survey { read_contents }
 // The last step failed in a way that may have left the whole release in place, though not durably.
 pub data Unconfirmed { cause: io.Error }
 
-pub fn publish(run: RunFolder, policy: Policy, rulings: [Ruling]) {
+// A whole release that's still behind the private folder. Only `prepare` makes one.
+pub type Staged { run: read RunFolder }
+
+pub fn prepare(run: RunFolder, policy: Policy, rulings: [Ruling]) -> Staged {
   proved require every ruling in rulings { ruling.is_safe(policy) }
-  claim before io.Folder.rename_new(_, _, _, _, _) {
-    fill_stage returned _ and io.Folder.sync_tree returned _
+  claim if succeeds {
+    fill_stage returned _ and after fill_stage returned _ { io.Folder.sync_tree returned _ }
   }
 
   stage = run.new_stage()
   fill_stage(stage, run.work(), policy, rulings)
   stage.sync_tree()
-  run.private.rename_new("stage", "released", into: run.top) catch e {
+  Staged { run }
+}
+
+pub fn Staged.publish(self) {
+  @run.private.rename_new("stage", "released", into: @run.top) catch e {
     if e.reason is :exists | :denied { fail e }
     fail Unconfirmed { cause: e }
   }

@@ -13,7 +13,7 @@ const whole_release: List<Text> = [
 
 data Checked { run: RunFolder, policy: Policy, rulings: List<Ruling> }
 
-fn Checked.publish(self) { publish(@run, @policy, @rulings) }
+fn Checked.publish(self) { prepare(@run, @policy, @rulings).publish() }
 
 fn checked_run() -> Checked {
   run = RunFolder.create("run")

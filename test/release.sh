@@ -53,10 +53,20 @@ touch elsewhere/a.png
 expect_exit 1 sh -ec 'rmdir out; ln -s "$0" out' "$PWD/elsewhere"
 expect_released
 
+# Nothing is released without its report.
+rm -rf run
+code=0
+"$PROGRAM" --policy policy.json --input scans --into run touch out/a.png > /dev/full 2> errors || code=$?
+[ "$code" = 4 ] || fail "a full disk gave exit code $code"
+expect_text errors "nothing was released: the report couldn't be written"
+expect_nothing_released
+
 # Names that aren't UTF-8, or that have control characters.
 expect_exit 0 sh -ec 'cd out; name=$(printf "a\377\n\033.png"); touch "$name"; ln -s "$name" b.png'
 [ -f "run/released/$(printf 'a\377\n\033.png')" ] && [ -f run/released/b.png ] || fail "a name changed"
 [ "$(wc -l < report)" = 3 ] || fail "a name broke its line"
+expect_exit 0 touch "$(printf 'out/a\377\302\233\342\200\256.png')"
+if LC_ALL=C grep -q '[^ -~]' report; then fail "a name can control the terminal"; fi
 
 # A mistake in the command line runs nothing.
 expect_exit 2 --input missing true
