@@ -32,7 +32,12 @@ pub type Kind = file | link(target: Text) | folder | special(Special)
 pub type Special = pipe | socket | device
 
 // Returns the path that a name would have in the release, or none if it isn't below out/.
-pub fn result_path(name: Str) -> Str? { name.strip_prefix("out/") }
+pub fn result_path(name: Str) -> Str? {
+  claim (result is not none) == name.starts_with("out/")
+  claim if result is some(path) { name.bytes == "out/".bytes + path.bytes }
+
+  name.strip_prefix("out/")
+}
 
 expect result_path("out/a/b.png") == "a/b.png"
 expect result_path(each("out", "output/a.png", "tmp/out/a.png")) is none

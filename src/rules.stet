@@ -31,6 +31,7 @@ spec fn is_safe(policy: Policy, item: Item, decision: Decision) -> Bool {
   if decision.verdict is :withheld(reasons) { return not reasons.is_empty() }
   path = result_path(decision.name) else return false
   item.markers.is_empty()
+    and policy.markers.found_in(decision.name).is_empty()
     and not item.is_linked_outside
     and not item.has_writer
     and match decision.verdict {
@@ -49,6 +50,17 @@ spec fn is_safe(policy: Policy, item: Item, decision: Decision) -> Bool {
 
 pub spec fn Ruling.is_safe(self, policy: Policy) -> Bool {
   every decision in @decisions { is_safe(policy, @item, decision) }
+}
+
+// Whether some name is released as a regular file at this path of the release.
+spec fn releases_file(rulings: [Ruling], path: Str) -> Bool {
+  any ruling in rulings {
+    any decision in ruling.decisions { is_file_at(decision, path) }
+  }
+}
+
+spec fn is_file_at(decision: Decision, path: Str) -> Bool {
+  decision.verdict is :file(_) and result_path(decision.name) is some(own) and own == path
 }
 
 // A regular file that nothing is wrong with, under a name that the policy lists.
@@ -109,6 +121,8 @@ fn shared_mode(policy: Policy, names: [Text]) -> Permissions {
 data Released { files: Set<Text> = Set(), folders: Set<Text> = Set() }
 
 fn Released.add(edit self, decision: Decision) {
+  claim every path in @files { (old @files).has(path) or is_file_at(decision, path) }
+
   if decision.verdict is :withheld(_) { return }
   path = result_path(decision.name) else panic("only results are released")
   if decision.verdict is :file(_) { @files.add(path) }
@@ -154,6 +168,11 @@ fn verdict_for(
 fn judge(policy: Policy, item: Item, released: Released) -> List<Decision> {
   claim result.map(decision => decision.name) == item.names
   claim every decision in result { is_safe(policy, item, decision) }
+  claim every decision in result {
+    if decision.verdict is :link(route) and result_path(decision.name) is some(path) {
+      released.files.has(route.destination(path))
+    }
+  }
 
   mode = shared_mode(policy, item.names)
   item.names.map(name => Decision {
@@ -178,6 +197,15 @@ pub fn decide(policy: Policy, found: [Item]) -> List<Ruling> {
 
   claim every ruling in result { ruling.is_safe(policy) }
 
+  // A link that's released leads straight to a file that's released.
+  claim every ruling in result {
+    every decision in ruling.decisions {
+      if decision.verdict is :link(route) and result_path(decision.name) is some(path) {
+        releases_file(result, route.destination(path))
+      }
+    }
+  }
+
   // Withholding everything would be safe, but useless.
   claim every ruling in result {
     every decision in ruling.decisions {
@@ -192,6 +220,7 @@ pub fn decide(policy: Policy, found: [Item]) -> List<Ruling> {
   var rulings = List<Ruling>(), released = Released {}
   for at, item in in_turn {
     invariant rulings.map(ruling => ruling.item) == in_turn[..at]
+    invariant every path in released.files { releases_file(rulings, path) }
 
     decisions = judge(policy, item, released)
     for decision in decisions { released.add(decision) }
@@ -208,6 +237,17 @@ pub proof fn nothing_leaks(policy: Policy, found: [Item]) {
   claim every ruling in decide(policy, found) {
     every decision in ruling.decisions {
       if decision.verdict is :file(mode) { (mode & 0o7007) == 0 and ruling.item.markers.is_empty() }
+    }
+  }
+}
+
+// Nor does a marker get out as a link's target, or as the name of a file, a link or a folder.
+pub proof fn no_marker_leaks(policy: Policy, found: [Item]) {
+  claim every ruling in decide(policy, found) {
+    every decision in ruling.decisions {
+      if ruling.item.markers.size + policy.markers.found_in(decision.name).size > 0 {
+        decision.verdict is :withheld(_)
+      }
     }
   }
 }
