@@ -20,14 +20,39 @@ claim before release.prepare(_, _, _) {
     RunFolder.check_still_closed returned _
       and RunFolder.check_no_strays returned _
       and RunFolder.check_untouched returned _
-      and survey returned _
   }
 }
+
+// What's staged, and what's reported, is what was decided about what the last survey found.
+claim before rules.decide(_, found) {
+  converter.run returned _
+    and after converter.run returned _ { survey returned _ }
+    and last survey returned surveyed
+    and found == surveyed
+}
+
+claim before release.prepare(_, _, rulings) {
+  last rules.decide returned decided and rulings == decided
+}
+
+claim before Report.new(rulings, _) { last rules.decide returned decided and rulings == decided }
 
 // released/ gets its name only once it's complete and synced, and its report has been written.
 claim before io.Folder.rename_new(_, _, _, _, _) {
   release.prepare returned _ and print_report returned _ and io.write_stdout returned _
 }
+
+// Only these may change files, so a new way to do that has to be added here.
+claim never uses files except [
+  files.read,
+  prepare,
+  converter.run,
+  RunFolder.work,
+  RunFolder.check_still_closed,
+  survey,
+  release.prepare,
+  release.Staged.publish,
+]
 
 // Runs a converter in a closed folder, where it reads in/ and writes out/, and then releases the
 // results that pass the policy.

@@ -8,7 +8,7 @@ import ./items { Item, Stamp, result_path }
 import ./markers { Markers }
 import ./modes { Permissions }
 import ./policy { Policy }
-import ./rules { Decision, Ruling }
+import ./rules { Decision, Ruling, is_file_at }
 import ./run_folder { RunFolder }
 import ./survey { read_contents }
 
@@ -23,6 +23,19 @@ pub fn prepare(run: RunFolder, policy: Policy, rulings: [Ruling]) -> Staged {
   claim if succeeds {
     fill_stage returned _ and after fill_stage returned _ { io.Folder.sync_tree returned _ }
   }
+
+  // Files and links get into the stage only by way of their own rulings.
+  claim before stage_names(_, _, _, ruling) { rulings.has(ruling) }
+  claim before stage_folder(_, _, mode) { mode == policy.folder_mode }
+  claim never uses files except [
+    files.read,
+    RunFolder.new_stage,
+    RunFolder.work,
+    file_details.set_metadata,
+    stage_folder,
+    stage_names,
+    io.Folder.sync_tree,
+  ]
 
   stage = run.new_stage()
   fill_stage(stage, run.work(), policy, rulings)
@@ -58,8 +71,39 @@ fn stage_folder(stage: io.Folder, path: Str, mode: Permissions) {
   })
 }
 
+spec fn approves_file(ruling: Ruling, path: Str) -> Bool {
+  any decision in ruling.decisions { is_file_at(decision, path) }
+}
+
 // A file is copied under its first released name, and its other names are hard links to that copy.
 fn stage_names(stage: io.Folder, work: io.Folder, markers: Markers, ruling: Ruling) {
+  claim before io.Folder.open(_, name) {
+    any decision in ruling.decisions { decision.name == name and decision.verdict is :file(_) }
+  }
+
+  claim before io.Folder.create_new(_, path, _, _, _) { approves_file(ruling, path) }
+  claim before file_details.make_hard_link_in(_, from, at) {
+    approves_file(ruling, from) and approves_file(ruling, at)
+  }
+
+  claim before file_details.make_symlink_below(_, at, target) {
+    any decision in ruling.decisions {
+      decision.verdict is :link(route)
+        and result_path(decision.name) == at
+        and target == route.target()
+    }
+  }
+
+  claim before file_details.set_metadata(mode: given) {
+    any decision in ruling.decisions { decision.verdict is :file(mode) and given == Int(mode) }
+  }
+
+  claim if succeeds {
+    after io.Folder.create_new returned _ {
+      copy_checked returned _ and file_details.set_metadata returned _
+    }
+  }
+
   var first_path: Text? = none
   for decision in ruling.decisions {
     match decision.verdict {
@@ -81,6 +125,12 @@ fn stage_names(stage: io.Folder, work: io.Folder, markers: Markers, ruling: Ruli
 // A writer that wasn't observed could have changed the file since the survey, and hidden that from
 // its stamp. So the very bytes that are copied are scanned again.
 fn copy_checked(original: io.File, item: Item, markers: Markers, duplicate: io.File) {
+  claim if succeeds {
+    last read_contents returned scanned
+      and scanned.markers.is_empty()
+      and item.checksum == scanned.checksum
+  }
+
   check_unchanged(original, item)
   copied = read_contents(original, markers, piece => duplicate.add(piece))
   if not copied.markers.is_empty() or item.checksum != copied.checksum {

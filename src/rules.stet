@@ -59,7 +59,7 @@ spec fn releases_file(rulings: [Ruling], path: Str) -> Bool {
   }
 }
 
-spec fn is_file_at(decision: Decision, path: Str) -> Bool {
+pub spec fn is_file_at(decision: Decision, path: Str) -> Bool {
   decision.verdict is :file(_) and result_path(decision.name) is some(own) and own == path
 }
 
