@@ -167,6 +167,10 @@ fn print_report(report: Report) {
 }
 
 fn run(options: Options) -> Report {
+  claim if succeeds { release.Staged.publish returned _ }
+  claim if fails Failure { status: :not_set_up, .. } { converter.run never called }
+  claim if fails Failure { status: :crashed, .. } { release.Staged.publish never called }
+
   policy = read_policy(options.policy.path())
   (folder, given) = {
     prepared = prepare(options.input.path(), options.into.path())

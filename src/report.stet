@@ -9,12 +9,55 @@ data Line { name: Text, outcome: Outcome, text: Text }
 
 pub type Report { lines: List<Line>, warnings: List<Text> = [] }
 
+spec fn tells_of(line: Line, decision: Decision) -> Bool {
+  line.name == decision.name and (line.outcome is :withheld) == (decision.verdict is :withheld(_))
+}
+
+spec fn is_covered(lines: [Line], given: [Item], item: Item, decision: Decision) -> Bool {
+  was_given(given, item, decision.name) or any line in lines { tells_of(line, decision) }
+}
+
+// Whether this name was there before the run, as a folder or with the same contents and mode.
+spec fn was_given(given: [Item], item: Item, name: Text) -> Bool {
+  any before in given {
+    before.names.has(name)
+      and if before.kind is :folder {
+        item.kind is :folder
+      } else {
+        before.checksum == item.checksum and before.stamp == item.stamp and before.mode == item.mode
+      }
+  }
+}
+
 // `given` is what the working folder held before the run. What's still as it was isn't listed.
 pub fn Report.new(rulings: [Ruling], given: [Item]) -> Report {
+  claim every ruling in rulings {
+    every decision in ruling.decisions { is_covered(result.lines, given, ruling.item, decision) }
+  }
+
+  claim every line in result.lines {
+    any ruling in rulings {
+      any decision in ruling.decisions { tells_of(line, decision) }
+    }
+  }
+
   given_by_name = Map.of(given, item => (copy item.names[0], copy item))
   var lines = List<Line>()
-  for ruling in rulings {
-    for decision in ruling.decisions {
+  prove every name, item in given_by_name { given.has(item) and item.names.has(name) }
+  for done, ruling in rulings {
+    invariant every earlier in rulings[..done] {
+      every decision in earlier.decisions { is_covered(lines, given, earlier.item, decision) }
+    }
+
+    for at, decision in ruling.decisions {
+      invariant every earlier in rulings[..done] {
+        every other in earlier.decisions { is_covered(lines, given, earlier.item, other) }
+      }
+
+      invariant every other in ruling.decisions[..at] {
+        is_covered(lines, given, ruling.item, other)
+      }
+
       if given_by_name.get(decision.name) is some(before) and is_untouched(before, ruling.item) {
         continue
       }
@@ -37,7 +80,11 @@ fn is_untouched(before: Item, after: Item) -> Bool {
 
 pub fn Report.warn(edit self, warnings: [Text]) { @warnings.extend(warnings) }
 
-pub fn Report.has_withheld(self) -> Bool { @count(:withheld) > 0 }
+pub fn Report.has_withheld(self) -> Bool {
+  claim result == any line in @lines { line.outcome is :withheld }
+
+  @count(:withheld) > 0
+}
 
 fn Report.count(self, outcome: Outcome) -> Int { @lines.count(line => line.outcome == outcome) }
 
