@@ -2,6 +2,7 @@
 import exec { Script }
 import file_details
 import server/scenarios { CommandResult, main_host, start_command }
+import ./tree_model { Entry, LeftMode, Place, Rules, Tree }
 
 with scenarios
 
@@ -10,23 +11,27 @@ const policy_text = `{"markers": ["DOE"], "release": [{"pattern": "*.png", "mode
 const arguments = "--policy policy.json --input scan.dcm --into run convert"
 
 fn on_machine(scene: fn()) {
-  files: [(Str, [u8]); 2] = [("policy.json", policy_text), ("scan.dcm", "DOE pixels")]
+  files: [(Str, [u8]); 2] = [("policy.json", policy_text), ("scan.dcm", "name=dOE;")]
   scenarios.run(main, autostart: false, files: files, scene)
 }
 
-// Runs a converter that makes out/a.png, does `act` in its working folder, and exits with `code`.
-fn run_converter(code: Int, act: fn(io.Folder) fails io.Error) -> CommandResult {
+// Runs a converter that does `act` in its working folder, and exits with `code`.
+fn run_only(code: Int, act: fn(io.Folder) fails io.Error) -> CommandResult {
   Exec.register("convert", Script { steps: [:sleep(1s)], code })
   process = start_command(arguments)
   scenarios.wait_for(10s, () => not Exec.calls.is_empty())
-  main_host().run_function(() => {
-    work = io.Folder.open_to_edit("run/private/work")
-    work.save("out/a.png", "pixels", mode: 0o600)
-    act(work)
-  })
+  main_host().run_function(() => act(io.Folder.open_to_edit("run/private/work")))
 
   exit_code = process.wait_for_exit(1m) else panic("it didn't end")
   CommandResult { exit_code, stdout: process.stdout(), stderr: process.stderr() }
+}
+
+// The same, for a converter that first makes a clean out/a.png.
+fn run_converter(code: Int, act: fn(io.Folder) fails io.Error) -> CommandResult {
+  run_only(code, work => {
+    work.save("out/a.png", "pixels", mode: 0o600)
+    act(work)
+  })
 }
 
 fn mode_of(path: Path) -> Int? {
@@ -98,7 +103,7 @@ test "an input that's overwritten is withheld, even with its size and time kept"
     result = run_converter(0, work => {
       input = work.open_to_write("in/scan.dcm")
       before = file_details.metadata_of(input)
-      input.write_at(4, "P")
+      input.write_at(0, "N")
       file_details.set_metadata(input, modified: before.modified, accessed: before.accessed)
     })
 
@@ -117,4 +122,31 @@ test "nothing is released if the report's reader has gone" {
     expect process.stderr().contains("nothing was released: the report couldn't be written")
     expect mode_of("run/released") is none
   })
+}
+
+fn check_tree(tree: Tree, rules: Rules) {
+  on_machine(() => {
+    scenarios.write_file("policy.json", rules.policy_text())
+    result = run_only(0, work => tree.plant(work))
+    expect result.stderr == ""
+
+    report = tree.expected_report()
+    expect result.stdout.lines().map(tree_model.abridge) == report
+    expect result.exit_code == if report.any(line => line.starts_with("withheld")) { 1 } else { 0 }
+
+    // A released file may be unreadable to its owner.
+    main_host().edit_disk(disk => { disk.ignores_modes = true })
+    main_host().run_function(() => {
+      expect tree_model.read_release() == tree.expected_release()
+      expect tree.is_outside_unchanged()
+    })
+  })
+}
+
+test "whatever tree is left, the release and the report are the model's" (
+  rules: Rules,
+  entries: List<Entry>,
+  folder_modes: List<(Place, LeftMode)>,
+) {
+  check_tree(Tree.new(rules, entries, folder_modes), rules)
 }
