@@ -150,3 +150,35 @@ test "whatever tree is left, the release and the report are the model's" (
 ) {
   check_tree(Tree.new(rules, entries, folder_modes), rules)
 }
+
+// More than inspecting and releasing those files takes, as the next test checks.
+const most_calls = 150
+
+test "when any call to the disk fails after the run, the release is whole or is said to be absent" {
+  on_machine(() => {
+    calls = each(0..=most_calls)
+    result = run_converter(0, work => {
+      work.save("out/marked.png", "DOE", mode: 0o600)
+      file_details.make_symlink_below(work, "out/link.png", "a.png")
+      main_host().edit_disk(disk => { disk.failing_calls = [calls] })
+    })
+
+    has_failed = main_host().edit_disk(disk => replace(edit disk.failing_calls, []).is_empty())
+    if calls == 0 { expect result.exit_code == 4 }
+    if calls == most_calls { expect not has_failed and result.exit_code == 1 }
+
+    if mode_of("run/released") is none {
+      expect result.exit_code == 4
+      return
+    }
+
+    expect result.exit_code == 1
+      or (result.exit_code == 4 and result.stderr.contains("the release may not have been saved"))
+    expect result.stdout.ends_with("2 released, 0 repaired, 1 withheld\n")
+    expect main_host().run_function(() => tree_model.read_release()) == Map.of_pairs([
+      ("out", "folder 0700"),
+      ("out/a.png", "file 0640 with 1 names: pixels"),
+      ("out/link.png", "link to out/a.png"),
+    ])
+  })
+}
