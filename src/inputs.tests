@@ -28,3 +28,9 @@ test "a link in the input is refused" {
   file_details.make_symlink(each("../real", "../real/b.dcm"), "scans/link")
   expect copy_in("scans") fails io.Error { reason: :link, .. }
 }
+
+test "a named pipe in the input is refused" {
+  io.make_folders("scans")
+  file_details.make_pipe("scans/pipe", 0o600)
+  expect copy_in(each("scans", "scans/pipe")) fails io.Error { reason: :not_file, .. }
+}

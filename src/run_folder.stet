@@ -35,6 +35,9 @@ pub data Strayed { path: Text }
 
 // Fails if the path is taken, so two runs never share a folder.
 pub fn RunFolder.create(path: Path) -> RunFolder {
+  claim if succeeds { (result.private_before.mode & 0o077) == 0 }
+  claim if succeeds { RunFolder.wait_for_disk_clock returned _ }
+
   file_details.make_folder(path, 0o755)
   top = io.Folder.open_to_edit(path)
   remove_default_acl(top)
@@ -66,6 +69,13 @@ const longest_tick = 3s
 // A change in the same tick of the disk's clock as the last one would get the same time, and so
 // `check_untouched` would miss it. Setting the mode of work/ shows what time a change gets now.
 fn RunFolder.wait_for_disk_clock(self) {
+  // No test can show this, since the fake disk gives each change a time of its own.
+  claim if succeeds {
+    last file_details.metadata_of returned probe
+      and probe.changed > @top_before.changed
+      and probe.changed > @private_before.changed
+  }
+
   last_change = max(@top_before.changed, @private_before.changed)
   give_up = Clock.monotonic() + longest_tick
   while file_details.metadata_of(@work()).changed <= last_change {

@@ -18,7 +18,9 @@ is_gone() {
 # Starts a run in the background, as $wrapper, and waits until its converter has written tmp/pid.
 start_run() {
   rm -rf run
-  "$PROGRAM" --policy policy.json --input scans --into run --timeout 60s sh -c "$1" > report 2> errors &
+  # A background job starts with SIGINT ignored, and under nohup, SIGHUP too.
+  env --default-signal=HUP,INT \
+    "$PROGRAM" --policy policy.json --input scans --into run --timeout 60s sh -c "$1" > report 2> errors &
   wrapper=$!
   wait_until test -s run/private/work/tmp/pid
 }
@@ -79,7 +81,7 @@ expect_crash 'exited with code 1' sh -c 'setsid sleep 60 & echo $! > tmp/pid; ex
 is_gone "$(cat run/private/work/tmp/pid)" || fail "a process outlived the run"
 
 # The wrapper is stopped, or killed.
-for signal in 15 9; do
+for signal in 1 2 15 9; do
   start_run 'touch out/a.png; echo $$ > tmp/pid; exec sleep 60'
   kill "-$signal" "$wrapper"
   code=0

@@ -22,6 +22,16 @@ expect_text run/private/converter.log 0077
 expect_text run/private/converter.log 'folder 700'
 [ "$(stat -c %a run/private/converter.log)" = 600 ] || fail "the log isn't private"
 
+# It gets no standard input, core dumps or XDG_ variables.
+export XDG_CACHE_HOME="$PWD/cache"
+expect_exit 0 sh -ec '[ -z "$(cat)" ]; [ "$(ulimit -Hc)" = 0 ]; [ -z "${XDG_CACHE_HOME:-}" ]' < policy.json
+
+# An input with no marker is warned of, which doesn't change the exit code.
+echo pixels > plain.dcm
+expect_exit 0 --input plain.dcm true
+expect_text report 'warning: "in/plain.dcm" contains no marker'
+expect_text report 'warning: no input contains the marker "DOE^JANE"'
+
 # Harmless modes are repaired, and the rest are withheld.
 expect_exit 1 sh -ec 'cd out; mkdir -m 1777 d; touch d/open.csv locked.png setuid.png; mkfifo pipe.png
   chmod 777 d/open.csv; chmod 0 locked.png; chmod 4600 setuid.png'
