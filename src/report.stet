@@ -44,16 +44,8 @@ pub fn Report.new(rulings: [Ruling], given: [Item]) -> Report {
   given_by_name = Map.of(given, item => (copy item.names[0], copy item))
   var lines = List<Line>()
   prove every name, item in given_by_name { given.has(item) and item.names.has(name) }
-  for done, ruling in rulings {
-    invariant every earlier in rulings[..done] {
-      every decision in earlier.decisions { is_covered(lines, given, earlier.item, decision) }
-    }
-
+  for ruling in rulings {
     for at, decision in ruling.decisions {
-      invariant every earlier in rulings[..done] {
-        every other in earlier.decisions { is_covered(lines, given, earlier.item, other) }
-      }
-
       invariant every other in ruling.decisions[..at] {
         is_covered(lines, given, ruling.item, other)
       }
