@@ -4,6 +4,7 @@
 - **How closed is a "closed folder"?** I took it to mean closed to other users. The converter is treated as careless and not as hostile, so it isn't sandboxed: a file that it writes to a fixed path elsewhere gets the strict mask, but isn't seen.
 - **Should markers be found inside compressed or encoded results?** They aren't. A marker inside a .nii.gz, or drawn into an image's pixels, is missed.
 - **Is a policy's mode a ceiling, or the mode to give?** It's the mode to give. The strict mask makes results 0600, so under a ceiling they'd stay private after their release.
+- **Should a harmless change to private/ or the `--into` folder refuse a run?** It does. Afterwards, `chmod 755 ..; chmod 700 ..` looks just like `chmod 700 ..`, or like a temporary file that was made and removed there, so all of them are refused.
 
 ## Rules that always hold
 1. Nothing is released with broader permissions than its policy allows.
@@ -16,11 +17,11 @@
 ## Other rules
 - The wrapper waits for every process that the converter starts, with no time limit unless `--timeout` gives one.
 - A run has crashed if the converter, or any of its processes that outlives its parent, ends with anything but exit code 0. The rest are then killed, and nothing is inspected or reported but the cause.
-- A run is refused if anything changes private/ or the `--into` folder themselves while the converter runs: their mode, owner, ACLs, name or entries, even if it's put back. A harmless change, such as `chmod 700 ..`, can't be told from the others. A folder that was left open gets its mode and owner back. The folders above `--into` aren't watched.
+- A run is refused if anything changes private/ or the `--into` folder themselves while the converter runs: their mode, owner, ACLs, name or entries, even if it's put back. A folder that was left open gets its mode and owner back. The folders above `--into` aren't watched.
 - SIGINT, SIGTERM and SIGHUP stop the converter's processes. If the wrapper gets SIGKILL, the converter is killed, but its own children may run on.
 - The converter has no standard input, terminal, core dumps or `XDG_` variables. Paths in its arguments start from its working folder.
 - Any mode is harmless and is replaced, except set-user-ID or set-group-ID on a file.
-- A symbolic link needs a rule of its own, and has to lead straight to a released file. Links to folders or to other links are withheld.
+- A symbolic link needs a rule of its own, and has to lead straight to a released file. Links to folders or to other links are withheld. A link has no mode of its own, so its rule doesn't narrow its target's.
 - A folder is released only if something in it is. A finished run always makes released/, even if it's empty.
 - A file that an unrelated process still has open for writing is withheld, where the disk can tell.
 - A marker in a name withholds only that name, since the file's contents are clean.

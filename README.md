@@ -51,14 +51,26 @@ A signal, a panic (101) or a lack of memory (102) ends it with another code. rel
 
 ## What's proved, and what's tested
 Proved of the decisions, whatever the inspection finds:
-- A file is approved only if a rule lists it, with a mode that's within every rule for each of its names. A set-ID file, a pipe, a socket or a device is never approved.
-- A file in which a marker was found is withheld under every name that was found for it.
+- A file is approved only if a rule lists it, with a mode that's within every rule for each of its names. That it gets all of that mode is only tested. A set-ID file, a pipe, a socket or a device is never approved.
+- A file in which a marker was found is withheld under every name that was found for it. So is a link with one in its target, and any name with one in its path.
 - A file that has more hard links than were found isn't opened, and is withheld.
-- A symbolic link is approved only if its target is relative and, as it's written in the release, doesn't climb above the top.
-- Every name that was found gets one decision, and each refusal has a reason. A listed file with none of the faults is approved.
+- A symbolic link is approved only if its target is relative, doesn't climb above the top, and leads to a path at which a file is approved. That the path is the one that Linux would reach is only tested.
+- Every name that was found gets one decision, and each refusal has a reason. A listed file with none of the faults is approved. That good links and folders are approved is only tested.
 
-It's also proved that releasing begins only after the converter has been waited for and every exit that was collected was 0, and that released/ gets its name only after it has been filled and synced.
+Proved of the order of a run:
+- Building the release begins only after the converter has been waited for and every exit that was collected was 0, and after that, the checks for opened folders, changed folders and files beside the working folder have passed.
+- What's staged and reported is what was decided about an inspection that was made after the run.
+- released/ gets its name only after filling it, syncing it and writing the report have succeeded.
 
-Only tested: finding the names and the markers, reading the policy, that a released link leads to a released file, that every process is waited for, keeping the folder closed, carrying out the decisions on disk (also under power cuts and disk failures), and the report.
+Proved of what's done with the decisions:
+- Staging opens only approved files, and makes files and links only at approved paths. Each file is given a mode that was approved for it. These claims stop at the arguments of the calls to the disk, so what the calls do, and that all that's approved arrives, are only tested.
+- The report has an entry for every decision, except about the folders and unchanged inputs that the converter was given. It counts as withheld exactly when the decision was to withhold. The wording and the printing are only tested.
 
-Checked on every run: private/ is still closed when the converter ends, and each file is scanned again as it's copied. A file that has changed by then stops the whole release.
+Checked on every run:
+- private/ and the `--into` folder have no new access, owner or entries, and their status change times haven't moved. That relies on the disk to keep those times.
+- Each file is scanned again as it's copied. One that has a marker by then, or another size, time or checksum, stops the whole release. The checksum is xxHash, which a hostile program could match.
+
+Only tested: finding the names and the markers, reading the policy and matching its patterns, that every process is waited for, that those checks notice what they should, and the exit codes.
+- The whole program runs on a simulated machine, on generated trees of files, hard links, symbolic links, pipes and modes. released/ and the report are compared with a plain model's (src/tree_model.tests).
+- Each call to the disk after the run is made to fail in turn, and the power is cut at each step of the release.
+- The scripts in test/ try real processes, signals, ACLs, a full standard output and large results. Another user's access is judged from modes and ACLs, and is never tried.
