@@ -46,9 +46,6 @@ fn examine(work: io.Folder, inode: Inode, markers: Markers) -> Item {
   // A file that also has a name outside is marked, and is neither read nor changed.
   claim if inode.is_linked_outside() { io.Folder.open never called and restore_access never called }
   claim if succeeds { result.is_linked_outside == inode.is_linked_outside() }
-  claim if inode.metadata.kind is :file {
-    inode.is_linked_outside() == (inode.metadata.links > inode.names.size)
-  }
 
   name = inode.names[0]
   var item = Item {
@@ -75,6 +72,8 @@ fn examine(work: io.Folder, inode: Inode, markers: Markers) -> Item {
 
 // A folder's link count says how many folders it holds, and not how many names it has.
 fn Inode.is_linked_outside(self) -> Bool {
+  claim if @metadata.kind is :file { result == (@metadata.links > @names.size) }
+
   @metadata.kind is not :folder and @metadata.links > @names.size
 }
 
