@@ -40,14 +40,12 @@ fn mode_of(path: Path) -> Int? {
 
 // The files in run/ that its group or other users can get to and use, going by the modes.
 fn exposed_files() -> List<Text> {
-  main_host().run_function(() => {
-    here = io.Folder.open_to_read(".")
-    here
-      .walk(enter: name => name.starts_with("run") and is_shared(here, name))
-      .filter(entry => entry.name.starts_with("run/") and entry.stat.kind is :file)
-      .map(entry => copy entry.name)
-      .filter(name => is_shared(here, name))
-  })
+  here = io.Folder.open_to_read(".")
+  here
+    .walk(enter: name => name.starts_with("run") and is_shared(here, name))
+    .filter(entry => entry.name.starts_with("run/") and entry.stat.kind is :file)
+    .map(entry => copy entry.name)
+    .filter(name => is_shared(here, name))
 }
 
 fn is_shared(folder: io.Folder, name: Str) -> Bool {
@@ -95,7 +93,31 @@ test "a readable copy of the input that's left in the --into folder can't be rea
     })
 
     expect result == refusal("the converter exited with code 1")
-    expect exposed_files() == []
+    expect main_host().run_function(() => exposed_files()) == []
+  })
+}
+
+test "wherever a readable file is left and however the run ends, others can only get a release" {
+  on_machine(() => {
+    folder: Path = each(
+      "run",
+      "run/released",
+      "run/private",
+      "run/private/stage",
+      "run/private/work",
+      "run/private/work/out",
+    )
+    result = run_converter(each(0, 1), _ => {
+      io.make_folders(folder)
+      io.save("{folder}/copy.png", "name=dOE;")
+      file_details.chmod("{folder}/copy.png", 0o666)
+      expect exposed_files() == []
+
+      file_details.chmod(folder, 0o777)
+    })
+
+    exposed = main_host().run_function(() => exposed_files())
+    expect exposed.all(name => name == "run/released/a.png" and result.exit_code == 1)
   })
 }
 

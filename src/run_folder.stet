@@ -35,6 +35,7 @@ pub data Strayed { path: Text }
 
 // Fails if the path is taken, so two runs never share a folder.
 pub fn RunFolder.create(path: Path) -> RunFolder {
+  claim if succeeds { (result.top_before.mode & 0o077) == 0 }
   claim if succeeds { (result.private_before.mode & 0o077) == 0 }
   claim if succeeds { RunFolder.wait_for_disk_clock returned _ }
 
