@@ -60,13 +60,14 @@ Proved of the decisions, whatever the inspection finds:
 Proved of the order of a run:
 - Building the release begins only after the converter has been waited for and every exit that was collected was 0, and after that, the checks for opened folders, changed folders and files beside the working folder have passed.
 - What's staged and reported is what was decided about an inspection that was made after the run.
-- released/ gets its name only after filling it, syncing it and writing the report have succeeded.
+- released/ gets its name only after filling it, syncing it and writing the report have succeeded. The step that opens the `--into` folder to other users waits for those too.
 
 Proved of what's done with the decisions:
 - Staging opens only approved files, and makes files and links only at approved paths. Each file is given a mode that was approved for it. These claims stop at the arguments of the calls to the disk, so what the calls do, and that all that's approved arrives, are only tested.
 - The report has an entry for every decision, except about the folders and unchanged inputs that the converter was given. It counts as withheld exactly when the decision was to withhold. The wording and the printing are only tested.
 
 Checked on every run:
+- private/ and the `--into` folder are closed to other users before the converter starts.
 - private/ and the `--into` folder have no new access, owner or entries, and their status change times haven't moved. That relies on the disk to keep those times.
 - Each file is scanned again as it's copied. One that has a marker by then, or another size, time or checksum, stops the whole release. The checksum is xxHash, which a hostile program could match.
 

@@ -42,6 +42,9 @@ claim before io.Folder.rename_new(_, _, _, _, _) {
   release.prepare returned _ and print_report returned _ and io.write_stdout returned _
 }
 
+// Until then, the --into folder is left closed, with any strays that it holds.
+claim before RunFolder.open_top(_) { release.prepare returned _ and print_report returned _ }
+
 // Only these may change files, so a new way to do that has to be added here.
 claim never uses files except [
   files.read,

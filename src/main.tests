@@ -66,6 +66,7 @@ test "a tidy converter's result is released and explained" {
       "1 released, 0 repaired, 0 withheld",
     ]
     expect mode_of("run/released/a.png") == 0o640
+    expect mode_of("run") == 0o755 and mode_of("run/private") == 0o700
   })
 }
 
@@ -130,17 +131,17 @@ test "folders that were opened are closed again, however the converter ends" {
     })
 
     expect result == refusal("the converter opened the {title} folder to other users")
-    expect mode_of("run") == 0o755 and mode_of("run/private") == 0o700
+    expect mode_of("run") == 0o700 and mode_of("run/private") == 0o700
     expect mode_of("run/released") is none
   })
 }
 
 test "a folder that was opened and closed again stops the release" {
   on_machine(() => {
-    (path, mode): (Path, Int) = each(("run", 0o755), ("run/private", 0o700))
+    path: Path = each("run", "run/private")
     result = run_converter(0, _ => {
       file_details.chmod(path, 0o777)
-      file_details.chmod(path, mode)
+      file_details.chmod(path, 0o700)
     })
 
     expect result

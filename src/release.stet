@@ -44,6 +44,7 @@ pub fn prepare(run: RunFolder, policy: Policy, rulings: [Ruling]) -> Staged {
 }
 
 pub fn Staged.publish(self) {
+  @run.open_top()
   @run.private.rename_new("stage", "released", into: @run.top) catch e {
     if e.reason is :exists | :denied { fail e }
     fail Unconfirmed { cause: e }

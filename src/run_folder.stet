@@ -1,4 +1,5 @@
-// The folder of one run. All but released/ is behind private/, which only its owner can enter.
+// The folder of one run. Only its owner can enter it until the release, and from then on all but
+// released/ is still behind private/.
 //
 //     private/work/           the converter's working folder, with in/, out/, tmp/ and home/
 //     private/converter.log   what the converter printed
@@ -10,6 +11,7 @@ import file_details
 import io
 import tasks
 import unix { Metadata }
+import ./modes { Mode }
 
 const work_folders: List<Text> = ["in", "out", "tmp", "home"]
 
@@ -21,6 +23,8 @@ pub type RunFolder {
   // How those two folders stood before the converter started.
   top_before: Metadata,
   private_before: Metadata,
+  // The mode that the caller's mask gave the top folder, which it gets back for the release.
+  top_release_mode: Mode,
 }
 
 // The converter gave other users access to a folder. In private/ they may have read or changed its
@@ -43,6 +47,8 @@ pub fn RunFolder.create(path: Path) -> RunFolder {
   top = io.Folder.open_to_edit(path)
   remove_default_acl(top)
   top.make_folders("private", mode: 0o700)
+  top_release_mode = Mode(file_details.metadata_of(top).mode)
+  file_details.set_metadata(top, mode: top_release_mode & ~0o077)
 
   private = top.subfolder("private")
   for name in work_folders {
@@ -56,9 +62,11 @@ pub fn RunFolder.create(path: Path) -> RunFolder {
     log: private.open("converter.log"),
     top_before: file_details.metadata_of(top),
     private_before: file_details.metadata_of(private),
+    top_release_mode,
   }
 
   // Some disks, such as FAT, ignore modes.
+  if (run.top_before.mode & 0o077) != 0 { fail run.top.error("", :unsupported) }
   if (run.private_before.mode & 0o077) != 0 { fail run.top.error("private", :unsupported) }
   run.wait_for_disk_clock()
   run
@@ -114,6 +122,9 @@ pub fn RunFolder.new_stage(self) -> io.Folder {
   @private.make_folders("stage", mode: 0o700, durable: false)
   @private.subfolder("stage")
 }
+
+// Lets other users into the top folder, so it has to hold nothing but private/ and the release.
+pub fn RunFolder.open_top(self) { file_details.set_metadata(@top, mode: @top_release_mode) }
 
 // Fails if private/ or the folder above it has been opened to other users, after closing both.
 pub fn RunFolder.check_still_closed(self) {

@@ -7,7 +7,7 @@ fn mode_of(path: Path) -> Int? { file_details.metadata(path, false)?.mode }
 test "a new run folder is closed even if the caller's mask is open" {
   Fs.default_umask = 0
   RunFolder.create("run").check_still_closed()
-  expect mode_of("run") == 0o755
+  expect mode_of("run") == 0o700
   expect mode_of("run/private") == 0o700 and mode_of("run/private/work/tmp") == 0o700
 }
 
@@ -28,12 +28,18 @@ test "a private folder that was opened is noticed, and closed again" {
   expect mode_of("run/private") == 0o700
 }
 
-test "the folder above it is noticed too, and gets back the mode that the caller's mask gave it" {
-  Fs.default_umask = 0o027
+test "the folder above it is noticed too" {
   run = RunFolder.create("run")
   file_details.chmod("run", each(0o777, 0o770, 0o755, 0o1777))
   expect run.check_still_closed() fails FolderOpened.top
-  expect mode_of("run") == 0o750
+  expect mode_of("run") == 0o700
+}
+
+test "for the release, that folder gets the mode that the caller's mask gave it" {
+  (mask, mode) = each((0, 0o755), (0o027, 0o750), (0o077, 0o700))
+  Fs.default_umask = mask
+  RunFolder.create("run").open_top()
+  expect mode_of("run") == mode and mode_of("run/private") == 0o700
 }
 
 test "a folder that was given to another user or group is taken back" {

@@ -55,5 +55,5 @@ for kind in ["access", "default"]:
         converter = f'{CONVERTER}os.setxattr("{folder}", "system.posix_acl_{kind}", {ACL!r})'
         assert exit_code(into, converter) == 3, into
         assert os.listdir(into) == ["private"], into
-        assert os.stat(into).st_mode & 0o777 == 0o755, into
+        assert os.stat(into).st_mode & 0o777 == 0o700, into
         assert os.stat(f"{into}/private").st_mode & 0o777 == 0o700, into

@@ -48,12 +48,12 @@ for code in 0 1; do
   expect_crash 'opened the private folder' sh -c "touch out/a.png; chmod 755 ..; exit $code"
   [ "$(stat -c %a run/private)" = 700 ] || fail "the folder was left open"
   expect_crash 'opened the --into folder' sh -c "touch out/a.png; chmod 777 ../..; exit $code"
-  [ "$(stat -c %a run)" = 755 ] || fail "the --into folder was left open"
+  [ "$(stat -c %a run)" = 700 ] || fail "the --into folder was left open"
 done
 
 # A folder that's open only for an instant is noticed, as is a file that's beside work/ for one.
 expect_crash 'changed run/private,' sh -c 'touch out/a.png; chmod 755 ..; chmod 700 ..'
-expect_crash 'changed run,' sh -c 'touch out/a.png; chmod 777 ../..; chmod 755 ../..'
+expect_crash 'changed run,' sh -c 'touch out/a.png; chmod 777 ../..; chmod 700 ../..'
 expect_crash 'changed run,' sh -c 'touch out/a.png; cp in/a.dcm ../../copy; rm ../../copy'
 
 # A daemon that writes only after the converter has gone is waited for, and its crash counts.
