@@ -22,6 +22,11 @@ expect_text run/private/converter.log 0077
 expect_text run/private/converter.log 'folder 700'
 [ "$(stat -c %a run/private/converter.log)" = 600 ] || fail "the log isn't private"
 
+# A script's `> /dev/stderr` doesn't wipe out what it printed earlier.
+expect_exit 0 sh -c 'cat in/a.dcm; echo done > /dev/stderr'
+expect_text run/private/converter.log 'name=DOE^JANE'
+expect_text report 'warning: the converter printed the marker'
+
 # It gets no standard input, core dumps or XDG_ variables.
 export XDG_CACHE_HOME="$PWD/cache"
 expect_exit 0 sh -ec '[ -z "$(cat)" ]; [ "$(ulimit -Hc)" = 0 ]; [ -z "${XDG_CACHE_HOME:-}" ]' < policy.json
