@@ -16,6 +16,14 @@ fail() {
   exit 1
 }
 
+wait_until() {
+  for _ in $(seq 600); do
+    if "$@"; then return; fi
+    sleep 0.05
+  done
+  fail "gave up waiting for: $*"
+}
+
 # expect_exit CODE ARGUMENT... runs the program into a new run/.
 expect_exit() {
   expected=$1

@@ -3,14 +3,6 @@
 set -eu
 . "$(dirname "$0")/common.sh"
 
-wait_until() {
-  for _ in $(seq 600); do
-    if "$@"; then return; fi
-    sleep 0.05
-  done
-  fail "gave up waiting for: $*"
-}
-
 is_gone() {
   ! grep -qs '^State:.[^Z]' "/proc/$1/status"
 }
