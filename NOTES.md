@@ -21,6 +21,7 @@
 - The `--into` folder is 0700 until just before the release, when it gets 0755 less the caller's mask. After a crashed or refused run it stays closed, with whatever the converter put there, even a folder named released/. So trust the exit code, and not that name.
 - SIGINT, SIGTERM and SIGHUP stop the converter's processes. If the wrapper gets SIGKILL, the converter is killed, but its own children may run on.
 - The converter has no standard input, terminal, core dumps or `XDG_` variables. Paths in its arguments start from its working folder.
+- Its standard output and error are one pipe, which is copied to converter.log. If that can't be written, the converter is stopped and nothing is released.
 - Any mode is harmless and is replaced, except set-user-ID or set-group-ID on a file.
 - A symbolic link needs a rule of its own, and has to lead straight to a released file. Links to folders or to other links are withheld. A link has no mode of its own, so its rule doesn't narrow its target's.
 - A folder is released only if something in it is. A finished run always makes released/, even if it's empty.

@@ -40,7 +40,7 @@ What was released or repaired is now in run/released/. Everything that the conve
 | 1 | Something was withheld, and the rest was released. |
 | 2 | The run couldn't be set up, so the converter wasn't started. |
 | 3 | The converter didn't start, failed, timed out, opened or changed private/ or the `--into` folder, even for a moment, or wrote beside its working folder. Nothing was released. |
-| 4 | Inspecting, writing the report or releasing failed. Nothing was released, whatever the report says, unless the message says that the release may not have been saved. |
+| 4 | Inspecting, writing the log or the report, or releasing failed. Nothing was released, whatever the report says, unless the message says that the release may not have been saved. |
 
 A signal, a panic (101) or a lack of memory (102) ends it with another code. released/ is then whole or absent.
 
@@ -74,4 +74,4 @@ Checked on every run:
 Only tested: finding the names and the markers, reading the policy and matching its patterns, that every process is waited for, that those checks notice what they should, and the exit codes.
 - The whole program runs on a simulated machine, on generated trees of files, hard links, symbolic links, pipes and modes. released/ and the report are compared with a plain model's (src/tree_model.tests).
 - Each call to the disk after the run is made to fail in turn, and the power is cut at each step of the release.
-- The scripts in test/ try real processes, signals, ACLs, a full standard output and large results. Another user's access is judged from modes and ACLs, and is never tried.
+- The scripts in test/ try real processes, signals, ACLs, the log, a full standard output and large results. Another user's access is judged from modes and ACLs, and is never tried.

@@ -7,6 +7,7 @@ import exec
 import io
 import system
 import tasks
+import ./printed { Printed }
 
 pub data Converter { program: Text, arguments: List<Text>, timeout: Duration = forever }
 
@@ -44,7 +45,7 @@ const grace = 2s
 type Supervisor { started: MonotonicTime, timeout: Duration, strangers: List<Int> }
 
 // Fails unless the converter and all its orphans exit with 0.
-pub fn run(converter: Converter, work: io.Folder, log: Path) {
+pub fn run(converter: Converter, work: io.Folder, log: io.File) {
   claim if succeeds { exec.wait_for_end called }
   claim if succeeds {
     every exec.wait_for_end(_) returned ending { ending is :exited(0) }
@@ -57,19 +58,21 @@ pub fn run(converter: Converter, work: io.Folder, log: Path) {
     strangers: running_children() + ended_children(),
   }
 
-  child = start(converter, work, log)
-  supervisor.wait_for_all(child) catch e {
-    tasks.uncanceled(forever, () => supervisor.stop_all(child))
+  child = start(converter, work)
+  pipe = Exec.stream(child, :output) else panic("it was started with a pipe")
+  printed = Printed { pipe: pipe.into_owner(), log }
+  printed.copy_during(() => supervisor.wait_for_all(child)) catch e {
+    tasks.uncanceled(forever, () => printed.copy_during(() => supervisor.stop_all(child)))
     fail e
   }
 }
 
-fn start(converter: Converter, work: io.Folder, log: Path) -> exec.Child {
+fn start(converter: Converter, work: io.Folder) -> exec.Child {
   :ok(work_path) = FileInfo.real_path_of(work.handle) else fail Crash.lost_track
   options = exec.Start {
     umask: :private,
     // What it prints may quote its input, so that stays private too.
-    output: :file(log, :append),
+    output: :pipe,
     error: :same_as_output,
     group: :new_session,
     // A core dump is a copy of the input, and the system may keep it anywhere.

@@ -8,7 +8,7 @@ with Fs, Disk, FileInfo, FileControl = FakeDisk.new(),
 fn play(script: Script) {
   Exec.register("convert", script)
   converter = Converter { program: "convert", arguments: ["-v"], timeout: 5s }
-  run(converter, io.Folder.open_or_create("work"), "log")
+  run(converter, io.Folder.open_or_create("work"), io.open_to_write("log"))
 }
 
 // Plays a converter that exits with 0 after a second, and leaves this orphan on the way.
@@ -26,6 +26,25 @@ test "the converter starts with a strict mask" {
   play(Script {})
   expect Exec.calls == [["convert", "-v"]]
   expect Exec.start_settings[0].umask is :private
+}
+
+test "what it prints is logged, however it ends" {
+  code = each(0, 3)
+  play(Script { steps: [:stdout("a"), :sleep(1s), :stdout("b")], code }) catch e {
+    expect code == 3 and e is Crash(:exited(:converter, 3))
+  }
+
+  expect io.read_text("log") == "ab"
+}
+
+test "if the log can't be written, the run fails and the converter is killed" {
+  Fs.free_bytes = 0
+  expect play(Script { steps: [:stdout("a"), :sleep(1h)], ignores_signals: true }) fails io.Error {
+    reason: :full,
+    ..,
+  }
+
+  expect Exec.signals.has(:kill)
 }
 
 test "a converter that fails or can't start is a crash" {

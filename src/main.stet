@@ -128,9 +128,11 @@ fn convert(options: Options, folder: RunFolder) {
     timeout: options.timeout else forever,
   }
 
-  log = run_folder.log_path(options.into.path())
-  (_, signal) =
-    sockets.until_signal([:int, :term, :hup], 10s, () => converter.run(command, folder.work(), log))
+  (_, signal) = sockets.until_signal(
+    [:int, :term, :hup],
+    10s,
+    () => converter.run(command, folder.work(), folder.log),
+  )
   if signal is not none { fail Crash.interrupted }
 }
 

@@ -55,11 +55,11 @@ pub fn RunFolder.create(path: Path) -> RunFolder {
     private.make_folders("work/{name}", mode: 0o700, durable: false)
   }
 
-  private.save_new("converter.log", [], mode: 0o600, durable: false)
+  log = private.open_to_write("converter.log", mode: 0o600, durable: false)
   run = RunFolder {
     top,
     private,
-    log: private.open("converter.log"),
+    log,
     top_before: file_details.metadata_of(top),
     private_before: file_details.metadata_of(private),
     top_release_mode,
@@ -92,8 +92,6 @@ fn RunFolder.wait_for_disk_clock(self) {
     _ = tasks.sleep(1ms)
   }
 }
-
-pub fn log_path(run: Path) -> Path { "{run}/private/converter.log" }
 
 // An inherited default ACL would override the creation mask, and would give its users access to the
 // release that the policy's modes don't show. Linux removes an ACL that's set to have no entries.
