@@ -15,3 +15,22 @@ chmod 2775 team
 
 expect_exit 0 --into team/run touch out/a.csv
 [ "$(stat -c %g team/run/released/a.csv)" = "$group" ] || fail "the wrong group can read a.csv"
+
+# Wherever the run is, all of the release has the group that a new file there gets, and the policy's
+# modes.
+converter='cd out; mkdir -p d/e; touch a.csv d/e/b.png; ln a.csv d/c.csv; ln -s ../a.csv d/link.csv'
+for mode in 0755 2775 3777; do
+  for mask in 002 077; do
+    rm -rf team/*
+    chmod "0$mode" team  # With five digits, chmod clears a folder's set-group-ID bit too.
+    umask "$mask"
+    touch team/new
+    expect_exit 0 --into team/run sh -ec "$converter"
+    others=$(find team/run/released ! -gid "$(stat -c %g team/new)")
+    [ -z "$others" ] || fail "in a folder of mode $mode, these have another group: $others"
+
+    mv team/run run
+    [ "$(stat -c %a run/released)" = 755 ] || fail "released/ has the wrong mode"
+    expect_released 'a.csv f 640' 'd d 755' 'd/c.csv f 640' 'd/e d 755' 'd/e/b.png f 644' 'd/link.csv l 777'
+  done
+done
