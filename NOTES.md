@@ -28,7 +28,7 @@
 - A file that an unrelated process still has open for writing is withheld, where the disk can tell.
 - A marker in a name withholds only that name, since the file's contents are clean.
 - Anything that's left in the working folder outside out/ counts as withheld, and so does an input file whose contents, time or mode were changed. An input that was removed gets no line, and nor does a new mode on a folder that the converter was given.
-- Released files are copies, without the originals' owners, times, ACLs, extended attributes or holes.
+- Released files are copies, without the originals' owners, times, ACLs, extended attributes or holes. All of a release has the group that a new file beside the `--into` folder would get.
 - To inspect private/, the wrapper restores its owner's access and clears sticky bits. The report shows the modes as they were found.
 - An input folder that holds a symbolic link or a special file is refused.
 - The report is written just before released/ appears. If it can't be, as on a full disk or to a closed pipe, nothing is released, and a reader that's slow delays the release.

@@ -26,13 +26,13 @@ pub fn prepare(run: RunFolder, policy: Policy, rulings: [Ruling]) -> Staged {
 
   // Files and links get into the stage only by way of their own rulings.
   claim before stage_names(_, _, _, ruling) { rulings.has(ruling) }
-  claim before stage_folder(_, _, mode) { mode == policy.folder_mode }
+  claim before set_folder_mode(_, _, mode) { mode == policy.folder_mode }
   claim never uses files except [
     files.read,
     RunFolder.new_stage,
     RunFolder.work,
-    file_details.set_metadata,
     stage_folder,
+    set_folder_mode,
     stage_names,
     io.Folder.sync_tree,
   ]
@@ -52,24 +52,24 @@ pub fn Staged.publish(self) {
 }
 
 fn fill_stage(stage: io.Folder, work: io.Folder, policy: Policy, rulings: [Ruling]) {
-  file_details.set_metadata(stage, mode: policy.folder_mode)
-
   // Folders are still in the survey's order, so each comes after the one that holds it.
-  for ruling in rulings {
-    for decision in ruling.decisions {
-      if decision.verdict is :folder(mode) { stage_folder(stage, path_of(decision), mode) }
-    }
-  }
-
+  folders =
+    rulings.flat_map(ruling => ruling.decisions.filter(decision => decision.verdict is :folder(_)))
+  for folder in folders { stage_folder(stage, path_of(folder)) }
   for ruling in rulings { stage_names(stage, work, policy.markers, ruling) }
+
+  // Modes come last, since they clear the set-group-ID bit that hands down a team folder's group.
+  for folder in folders { set_folder_mode(stage, path_of(folder), policy.folder_mode) }
+  set_folder_mode(stage, "", policy.folder_mode)
 }
 
 // Given the whole path, make_folders would visit every level, which is very slow in a deep tree.
-fn stage_folder(stage: io.Folder, path: Str, mode: Permissions) {
-  stage.with_parent(path, (parent, name) => {
-    parent.make_folders(name, mode: 0o700, durable: false)
-    file_details.set_metadata(parent, name, mode: mode)
-  })
+fn stage_folder(stage: io.Folder, path: Str) {
+  stage.with_parent(path, (parent, name) => parent.make_folders(name, mode: 0o700, durable: false))
+}
+
+fn set_folder_mode(stage: io.Folder, path: Str, mode: Permissions) {
+  file_details.set_metadata(stage, path, mode: mode)
 }
 
 spec fn approves_file(ruling: Ruling, path: Str) -> Bool {
