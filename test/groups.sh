@@ -16,6 +16,10 @@ chmod 2775 team
 expect_exit 0 --into team/run touch out/a.csv
 [ "$(stat -c %g team/run/released/a.csv)" = "$group" ] || fail "the wrong group can read a.csv"
 
+# That bit isn't the converter's doing, so it's not a mode to repair.
+expect_exit 0 --into team/tidy sh -c 'mkdir out/d; touch out/d/a.png'
+expect_text report '2 released, 0 repaired'
+
 # Wherever the run is, all of the release has the group that a new file there gets, and the policy's
 # modes.
 converter='cd out; mkdir -p d/e; touch a.csv d/e/b.png; ln a.csv d/c.csv; ln -s ../a.csv d/link.csv'
