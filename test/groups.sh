@@ -20,16 +20,20 @@ expect_exit 0 --into team/run touch out/a.csv
 expect_exit 0 --into team/tidy sh -c 'mkdir out/d; touch out/d/a.png'
 expect_text report '2 released, 0 repaired'
 
-# Wherever the run is, all of the release has the group that a new file there gets, and the policy's
-# modes.
-converter='cd out; mkdir -p d/e; touch a.csv d/e/b.png; ln a.csv d/c.csv; ln -s ../a.csv d/link.csv'
+# Wherever the run is, the report is the same, and all of the release has the policy's modes and the
+# group that a new file there gets.
+converter='mkdir new in/new tmp/new home/new; cd out; mkdir -p d/e; chmod g+s d/e
+  touch a.csv d/e/b.png; ln a.csv d/c.csv; ln -s ../a.csv d/link.csv'
+expect_exit 1 sh -ec "$converter"
+mv report usual
 for mode in 0755 2775 3777; do
   for mask in 002 077; do
     rm -rf team/*
     chmod "0$mode" team  # With five digits, chmod clears a folder's set-group-ID bit too.
     umask "$mask"
     touch team/new
-    expect_exit 0 --into team/run sh -ec "$converter"
+    expect_exit 1 --into team/run sh -ec "$converter"
+    cmp report usual || fail "in a folder of mode $mode, the report is different"
     others=$(find team/run/released ! -gid "$(stat -c %g team/new)")
     [ -z "$others" ] || fail "in a folder of mode $mode, these have another group: $others"
 
