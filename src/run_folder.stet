@@ -50,7 +50,10 @@ pub fn RunFolder.create(path: Path) -> RunFolder {
   top_release_mode = Mode(file_details.metadata_of(top).mode)
   file_details.set_metadata(top, mode: top_release_mode & ~0o077)
 
+  // An inherited set-group-ID bit would pass to the converter's folders, and look like its doing.
   private = top.subfolder("private")
+  private.make_folders("work", mode: 0o700, durable: false)
+  file_details.set_metadata(private, "work", mode: 0o700)
   for name in work_folders {
     private.make_folders("work/{name}", mode: 0o700, durable: false)
   }
