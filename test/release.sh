@@ -57,6 +57,10 @@ expect_exit 1 sh -ec 'cd out; touch a.png; ln -s ./a.png good.png; ln -s "$0/tra
 expect_released 'a.png f 644' 'good.png l 777'
 expect_text report '2 released, 0 repaired, 4 withheld'
 
+# A slash after a file's name makes a broken link.
+expect_exit 1 sh -ec 'cd out; touch a.png; ln -s a.png/ broken.png'
+expect_released 'a.png f 644'
+
 # An input is overwritten in place, and its time is put back.
 expect_exit 1 sh -ec 'touch -r in/a.dcm tmp/time; printf P | dd of=in/a.dcm bs=1 seek=14 conv=notrunc
   touch -r tmp/time in/a.dcm; rm tmp/time'
