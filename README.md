@@ -74,4 +74,4 @@ Checked on every run:
 Only tested: finding the names and the markers, reading the policy and matching its patterns, that every process is waited for, that those checks notice what they should, and the exit codes.
 - The whole program runs on a simulated machine, on generated trees of files, hard links, symbolic links, pipes and modes. released/ and the report are compared with a plain model's (src/tree_model.tests).
 - Each call to the disk after the run is made to fail in turn, and the power is cut at each step of the release.
-- The scripts in test/ try real processes, signals, ACLs, groups, the log, a full standard output and large results. Another user's access is judged from modes and ACLs, and is never tried.
+- The scripts in test/ try real processes, signals, ACLs, groups, link targets, the log, a full standard output and large results. Another user's access is judged from modes and ACLs, and is never tried.

@@ -4,7 +4,9 @@
 pub data Route { ups: Size, downs: List<Text> }
 
 // After a name, `..` is `:roundabout`. Where it leads depends on whether that name is a link.
-pub type Reading = inside(Route) | outside | roundabout
+// A target that doesn't end in a name, such as `a.png/`, is `:folder_only`, since it can't be a
+// file.
+pub type Reading = inside(Route) | outside | roundabout | folder_only
 
 // Whether a link that's `depth` folders below the top stays below the top on this route.
 pub spec fn Route.stays_inside(self, depth: Int) -> Bool {
@@ -27,6 +29,10 @@ pub fn read_target(target: Str, depth: Size) -> Reading {
     } else if not step.is_empty() and step != "." {
       route.downs.push(step)
     }
+  }
+
+  if route.downs.is_empty() or target.ends_with("/") or target.ends_with("/.") {
+    return :folder_only
   }
 
   :inside(route)

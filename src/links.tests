@@ -3,6 +3,7 @@ fn leads_to(path: Str, target: Str) -> Text {
     :inside(route) => route.destination(path)
     :outside => "(outside)"
     :roundabout => "(roundabout)"
+    :folder_only => "(folder only)"
   }
 }
 
@@ -14,6 +15,8 @@ expect leads_to("a/latest", each("/etc/passwd", "../../x", "../../out/a.png", ".
   == "(outside)"
 
 expect leads_to("latest", each("a/../b.png", "a/../../x")) == "(roundabout)"
+expect leads_to("latest", each("a.png/", "a.png/.", "a.png/.//")) == "(folder only)"
+expect leads_to("a/latest", each(".", "..")) == "(folder only)"
 
 table Step | text: Str {
   up       | ".."

@@ -154,6 +154,7 @@ fn verdict_for(
       }
       :outside => reasons.push(:leads_outside)
       :roundabout => reasons.push(:roundabout_link)
+      :folder_only => reasons.push(:target_not_released)
     }
     :folder => {
       if not released.folders.has(path) { reasons.push(:holds_nothing_released) }
