@@ -10,8 +10,8 @@ is_gone() {
 # Starts a run in the background, as $wrapper, and waits until its converter has written tmp/pid.
 start_run() {
   rm -rf run
-  # A background job starts with SIGINT ignored, and under nohup, SIGHUP too.
-  env --default-signal=HUP,INT \
+  # A background job starts with SIGINT and SIGQUIT ignored, and under nohup, SIGHUP too.
+  env --default-signal=HUP,INT,QUIT \
     "$PROGRAM" --policy policy.json --input scans --into run --timeout 60s sh -c "$1" > report 2> errors &
   wrapper=$!
   wait_until test -s run/private/work/tmp/pid
@@ -73,7 +73,8 @@ expect_crash 'exited with code 1' sh -c 'setsid sleep 60 & echo $! > tmp/pid; ex
 is_gone "$(cat run/private/work/tmp/pid)" || fail "a process outlived the run"
 
 # The wrapper is stopped, or killed.
-for signal in 1 2 15 9; do
+ulimit -c 0
+for signal in 1 2 3 15 9; do
   start_run 'touch out/a.png; echo $$ > tmp/pid; exec sleep 60'
   kill "-$signal" "$wrapper"
   code=0
@@ -81,6 +82,15 @@ for signal in 1 2 15 9; do
   [ "$code" = $((128 + signal)) ] || fail "signal $signal gave exit code $code"
   wait_until is_gone "$(cat run/private/work/tmp/pid)"
   expect_nothing_released
+done
+
+# Unless it's killed, the wrapper also stops a daemon and closes the folders again.
+for signal in HUP INT QUIT TERM; do
+  start_run 'chmod 777 .. ../..; setsid sleep 20 & echo $! > tmp/pid; wait'
+  kill "-$signal" "$wrapper"
+  wait "$wrapper" 2> /dev/null || true
+  [ "$(stat -c %a run run/private)" = $'700\n700' ] || fail "SIG$signal left the folders open"
+  is_gone "$(cat run/private/work/tmp/pid)" || fail "SIG$signal left a daemon running"
 done
 
 # A second run can't use the same folder, and a writer that the converter didn't start is noticed.
