@@ -19,7 +19,7 @@
 - A run has crashed if the converter, or any of its processes that outlives its parent, ends with anything but exit code 0. The rest are then killed, and nothing is inspected or reported but the cause.
 - A run is refused if anything changes private/ or the `--into` folder themselves while the converter runs: their mode, owner, ACLs, name or entries, even if it's put back. A folder that was left open gets its mode and owner back. The folders above `--into` aren't watched.
 - The `--into` folder is 0700 until just before the release, when it gets 0755 less the caller's mask. After a crashed or refused run it stays closed, with whatever the converter put there, even a folder named released/. So trust the exit code, and not that name.
-- SIGINT, SIGTERM and SIGHUP stop the converter's processes. If the wrapper gets SIGKILL, the converter is killed, but its own children may run on.
+- SIGINT, SIGQUIT, SIGTERM and SIGHUP stop the converter's processes. If another signal, such as SIGKILL, ends the wrapper, the converter is killed, but its own children may run on, and a folder that it opened stays open.
 - The converter has no standard input, terminal, core dumps or `XDG_` variables. Paths in its arguments start from its working folder.
 - Its standard output and error are one pipe, which is copied to converter.log. If that can't be written, the converter is stopped and nothing is released.
 - Any mode is harmless and is replaced, except set-user-ID or set-group-ID on a file.

@@ -129,7 +129,7 @@ fn convert(options: Options, folder: RunFolder) {
   }
 
   (_, signal) = sockets.until_signal(
-    [:int, :term, :hup],
+    [:int, :quit, :term, :hup],
     10s,
     () => converter.run(command, folder.work(), folder.log),
   )
