@@ -150,6 +150,14 @@ test "a folder that was opened and closed again stops the release" {
   })
 }
 
+test "a converter that locks private/ is blamed for it" {
+  on_machine(() => {
+    expect run_converter(0, _ => file_details.chmod("run/private", 0)) == refusal(
+      "the converter changed run/private, and may have opened it to other users for a time"
+    )
+  })
+}
+
 test "an input that's overwritten is withheld, even with its size and time kept" {
   on_machine(() => {
     result = run_converter(0, work => {
