@@ -158,6 +158,23 @@ test "a converter that locks private/ is blamed for it" {
   })
 }
 
+type Meddling = new_mode(Int) | removal | new_name
+
+test "whatever is done to private/ or the --into folder, the exit code is 3" {
+  on_machine(() => {
+    path: Path = each("run", "run/private")
+    meddling: Meddling =
+      each(:new_mode(0), :new_mode(0o100), :new_mode(0o400), :new_mode(0o077), :removal, :new_name)
+    result = run_converter(each(0, 1), _ => match meddling {
+      :new_mode(mode) => file_details.chmod(path, mode)
+      :removal => io.remove_tree(path)
+      :new_name => io.rename(path, "{path}.old")
+    })
+
+    expect result.exit_code == 3 and result.stdout == ""
+  })
+}
+
 test "an input that's overwritten is withheld, even with its size and time kept" {
   on_machine(() => {
     result = run_converter(0, work => {
