@@ -147,8 +147,14 @@ fn is_opened(before: Metadata, now: Metadata) -> Bool {
 }
 
 pub fn RunFolder.check_no_strays(self) {
-  check_holds_only(@top, ["private"])
-  check_holds_only(@private, ["work", "converter.log"])
+  {
+    check_holds_only(@top, ["private"])
+    check_holds_only(@private, ["work", "converter.log"])
+  } catch io.Error(e) {
+    // If the converter locked or removed a folder, that's its fault and not the disk's.
+    @check_untouched()
+    fail e
+  }
 }
 
 fn check_holds_only(folder: io.Folder, expected: [Str]) {
