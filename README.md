@@ -64,7 +64,7 @@ Proved of the order of a run:
 
 Proved of what's done with the decisions:
 - Staging opens only approved files, and makes files and links only at approved paths. Each file is given a mode that was approved for it. These claims stop at the arguments of the calls to the disk, so what the calls do, and that all that's approved arrives, are only tested.
-- The report has an entry for every decision, except about the folders and unchanged inputs that the converter was given. It counts as withheld exactly when the decision was to withhold. The wording and the printing are only tested.
+- The report has an entry for every decision, except about the folders and unchanged inputs that were found before the converter ran. It counts as withheld exactly when the decision was to withhold. The wording and the printing are only tested.
 
 Checked on every run:
 - private/ and the `--into` folder are closed to other users before the converter starts.

@@ -37,6 +37,11 @@ claim before release.prepare(_, _, rulings) {
 
 claim before Report.new(rulings, _) { last rules.decide returned decided and rulings == decided }
 
+// The report leaves out what the converter was given, so that has to be found before it runs.
+claim before convert_and_release(_, _, _, given) {
+  converter.run never called and last survey returned surveyed and given == surveyed
+}
+
 // released/ gets its name only once it's complete and synced, and its report has been written.
 claim before io.Folder.rename_new(_, _, _, _, _) {
   release.prepare returned _ and print_report returned _ and io.write_stdout returned _
@@ -143,6 +148,8 @@ fn convert_and_release(
   folder: RunFolder,
   given: [Item],
 ) -> Report {
+  claim before Report.new(_, left_out) { left_out == given }
+
   convert(options, folder) catch e {
     folder.check_still_closed()
     fail e
