@@ -1,10 +1,14 @@
 # Notes
 
 ## Open questions
-- **How closed is a "closed folder"?** I took it to mean closed to other users. The converter is treated as careless and not as hostile, so it isn't sandboxed: a file that it writes to a fixed path elsewhere gets the strict mask, but isn't seen.
-- **Should markers be found inside compressed or encoded results?** They aren't. A marker inside a .nii.gz, or drawn into an image's pixels, is missed.
+- **How closed is a "closed folder"?** I took it to mean closed to other users. The converter is treated as careless and not as hostile, so it isn't sandboxed: a file that it writes to a fixed path elsewhere gets the strict mask, but isn't seen. A converter that leaves a readable copy of its input beside the `--into` folder still gets exit code 0. The alternative is a sandbox.
+- **Should markers be found inside compressed or encoded results?** They aren't. A marker inside a .nii.gz, or drawn into an image's pixels, is missed. So is one in UTF-32, or one such as MÜLLER in Latin-1, which DICOM and PNG text often use. The file is released, and the report says that it has no marker. The alternatives are to search more encodings and unpack gzip, or to withhold what can't be searched.
 - **Is a policy's mode a ceiling, or the mode to give?** It's the mode to give. The strict mask makes results 0600, so under a ceiling they'd stay private after their release.
 - **Should a harmless change to private/ or the `--into` folder refuse a run?** It does. Afterwards, `chmod 755 ..; chmod 700 ..` looks just like `chmod 700 ..`, or like a temporary file that was made and removed there, so all of them are refused.
+- **Should careless modes that leave nothing behind be reported?** They aren't. A converter that makes a world-readable temporary file and removes it, or runs `chmod 777 . out tmp`, gets a clean report. Nobody else could get in here, but they could where it's used without the wrapper. The alternative is a warning for the folders, and watching the run for the files.
+- **Is it a crash when the converter ignores a failed helper?** It isn't. Only the converter and the processes that outlive their parents are judged, so `(write; exit 9) & wait` releases what was half written. The alternative is to trace every process, which would also refuse harmless failures, such as a `grep` that finds nothing.
+- **Should a rule narrow a link's target, or a folder?** It doesn't. With `staff/**` at 0600, a link staff/a.png to a 0644 file is released, and staff/ gets `folder_mode`, so its names may be listed. The alternative is to withhold such a link, and to let rules give folders' modes.
+- **Should a rule that matches nothing be warned of?** It isn't. If a narrowing rule is misspelled, as `out/staff/**` is, its files silently get a broader rule's mode. A warning would also appear for each kind of result that a run doesn't make.
 
 ## Rules that always hold
 1. Nothing is released with broader permissions than its policy allows.

@@ -2,7 +2,7 @@
 
 Runs a converter in a closed folder, and inspects the modes, links and contents of everything it made before releasing any of it. It's for testing a third party's converter, on Linux, with made-up data that contains marker strings.
 
-It isn't a sandbox: the converter has your rights, and what it writes to a fixed path elsewhere isn't seen. Markers inside compressed or encoded data aren't found.
+It isn't a sandbox: the converter has your rights, and what it writes to a fixed path elsewhere isn't seen. Markers inside compressed or encoded data aren't found. Nor is a temporary file that's gone by the end of the run.
 
 ## Running it
 `stet build` writes the program to tmp/main. Put that on your PATH as `airlock`.
@@ -46,7 +46,7 @@ A signal, a panic (101) or a lack of memory (102) ends it with another code. rel
 
 ## The policy
 - `markers` are the strings that nothing released may have in its contents, its path or its link's target. They're matched as UTF-8 and UTF-16, ignoring ASCII case.
-- `release` lists what may be released from out/, and the mode that it gets. A pattern with no slash matches a name at any depth, `./a.png` matches only at the top, and `staff/**` matches all of a folder. Where several rules apply, even through different hard links, a file gets only the permissions that they all give.
+- `release` lists what may be released from out/, and the mode that it gets. A pattern with no slash matches a name at any depth, `./a.png` matches only at the top, and `staff/**` matches all of a folder. Where several rules apply, even through different hard links, a file gets only the permissions that they all give. Patterns start inside out/, so don't begin one with `out/`.
 - `folder_mode` is the mode of released folders. It's 0700 by default.
 
 ## What's proved, and what's tested
@@ -63,7 +63,7 @@ Proved of the order of a run:
 - released/ gets its name only after filling it, syncing it and writing the report have succeeded. The step that opens the `--into` folder to other users waits for those too.
 
 Proved of what's done with the decisions:
-- Staging opens only approved files, and makes files and links only at approved paths. Each file is given a mode that was approved for it. These claims stop at the arguments of the calls to the disk, so what the calls do, and that all that's approved arrives, are only tested.
+- Staging opens only approved files, and makes files and links only at approved paths. Each file is given a mode that was approved for it. These claims stop at the arguments of the calls to the disk, so what the calls do, which folders are made, and that all that's approved arrives, are only tested.
 - The report has an entry for every decision, except about the folders and unchanged inputs that were found before the converter ran. It counts as withheld exactly when the decision was to withhold. The wording and the printing are only tested.
 
 Checked on every run:
