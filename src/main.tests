@@ -201,6 +201,55 @@ test "nothing is released if the report's reader has gone" {
   })
 }
 
+test "a marker in Latin-1, in UTF-32 or in capitals withholds a result" {
+  on_machine(() => {
+    scenarios.write_file("scan.dcm", "DOE^JANE Müller pixels\n")
+    scenarios.write_file(
+      "policy.json",
+      `{"markers": ["DOE^JANE", "Müller"], "release": [{"pattern": "*.png", "mode": "0644"}]}`,
+    )
+    capitals = concat(["M", [0xdc], "LLER"])
+    result = run_only(0, work => {
+      work.save("out/a.png", concat(["M", [0xfc], "ller"]), mode: 0o600)
+      work.save("out/b.png", concat(["MÜLLER ", capitals]), mode: 0o600)
+      work.save(
+        "out/c.png",
+        "\0\0\0d\0\0\0o\0\0\0e\0\0\0^\0\0\0j\0\0\0a\0\0\0n\0\0\0e",
+        mode: 0o600,
+      )
+      work.save("out/d.png", "Muller", mode: 0o600)
+      work.save("out/{system.decode_file_name(capitals)}.png", "x", mode: 0o600)
+    })
+
+    expect result.stdout.lines() == [
+      `withheld file   0600 "out/M\x{dc}LLER.png": its path has the marker "Müller"`,
+      `withheld file   0600 "out/a.png": it contains the marker "Müller"`,
+      `withheld file   0600 "out/b.png": it contains the marker "Müller"`,
+      `withheld file   0600 "out/c.png": it contains the marker "DOE^JANE"`,
+      `released file   0600 "out/d.png": it's listed and has no marker, so it gets the policy's mode 0644`,
+      "1 released, 0 repaired, 4 withheld",
+    ]
+    expect result.exit_code == 1
+  })
+}
+
+test "a marker in small letters is noticed in the input, and in Latin-1 in the log" {
+  on_machine(() => {
+    scenarios.write_file("scan.dcm", "müller pixels\n")
+    scenarios.write_file("policy.json", policy_text.replace("DOE", "MÜLLER"))
+    result = run_converter(0, _ => {
+      io.open_to_write("run/private/converter.log").add(concat(["reading m", [0xfc], "ller\n"]))
+    })
+
+    expect result.stdout.lines() == [
+      `released file   0600 "out/a.png": it's listed and has no marker, so it gets the policy's mode 0640`,
+      `warning: the converter printed the marker "MÜLLER"`,
+      "1 released, 0 repaired, 0 withheld",
+    ]
+    expect result.exit_code == 0
+  })
+}
+
 fn check_tree(tree: Tree, rules: Rules) {
   on_machine(() => {
     scenarios.write_file("policy.json", rules.policy_text())
