@@ -1,0 +1,55 @@
+#!/usr/bin/env python3
+"""Plants each of Python's spellings of a marker in every place where markers are looked for."""
+import json
+import os
+import subprocess
+from pathlib import Path
+
+# In another case, some of these change their length, or whether they fit in Latin-1.
+MARKERS = ["Doe^Jane", "Müller", "Émile^Zoë", "Größe", "Croÿ", "CROŸ", "Οδός", "İpek", "Иванов", "𐐔𐐯𐑅"]
+ENCODINGS = ["utf-8", "utf-16-le", "utf-16-be", "utf-32-le", "utf-32-be", "latin-1"]
+PIECE_SIZE = 64 * 1024
+
+
+def spellings(marker):
+    cases = {marker, marker.upper(), marker.lower()}
+    cases |= {text.encode().swapcase().decode() for text in cases}  # This swaps only ASCII letters.
+    return sorted(
+        {text.encode(name) for text in cases for name in ENCODINGS if name != "latin-1" or max(text) <= "\xff"}
+    )
+
+
+def check(marker, spelling, folder):
+    tree = folder / "tree"
+    tree.mkdir(parents=True)
+    (tree / "clean").write_bytes(spelling[: len(spelling) // 2])
+    (tree / "start").write_bytes(spelling + b"pixels")
+    (tree / "split").write_bytes(b"." * (PIECE_SIZE + 1 - len(spelling)) + spelling)
+    os.link(tree / "split", tree / "twin")
+    expected = {name: f'it contains the marker "{marker}"' for name in ["start", "split", "twin"]}
+    if b"\0" not in spelling:
+        (tree / os.fsdecode(b"name-" + spelling)).touch()
+        os.symlink(spelling, tree / "link")
+        expected["name"] = f'its path has the marker "{marker}"'
+        expected["link"] = f'it contains the marker "{marker}"; it doesn\'t lead straight to a released file'
+
+    (folder / "a.dcm").write_bytes(spelling)
+    policy = {"markers": [marker], "release": [{"pattern": "*", "mode": "0644"}]}
+    (folder / "policy.json").write_text(json.dumps(policy))
+    options = ["--policy", "policy.json", "--input", "a.dcm", "--into", "run"]
+    converter = ["sh", "-c", 'cp -a "$0"/* out; cat in/a.dcm', tree.resolve()]
+    run = subprocess.run([os.environ["PROGRAM"], *options, *converter], cwd=folder, stdout=subprocess.PIPE)
+
+    lines = run.stdout.decode().split("\n")
+    case = f"{marker} as {spelling}: {lines}"
+    withheld = [line.split('"out/', 1)[1] for line in lines if line.startswith("withheld")]
+    reasons = {line.split('"')[0].split("-")[0]: line.rsplit(": ", 1)[1] for line in withheld}
+    warnings = [line for line in lines if line.startswith("warning")]
+    assert run.returncode == 1 and os.listdir(folder / "run/released") == ["clean"], case
+    assert reasons == expected, case
+    assert warnings == [f'warning: the converter printed the marker "{marker}"'], case
+
+
+CASES = [(marker, spelling) for marker in MARKERS for spelling in spellings(marker)]
+for number, (marker, spelling) in enumerate(CASES):
+    check(marker, spelling, Path(str(number)))
