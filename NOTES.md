@@ -2,7 +2,6 @@
 
 ## Open questions
 - **How closed is a "closed folder"?** I took it to mean closed to other users. The converter is treated as careless and not as hostile, so it isn't sandboxed: a file that it writes to a fixed path elsewhere gets the strict mask, but isn't seen. A converter that leaves a readable copy of its input beside the `--into` folder still gets exit code 0. The alternative is a sandbox.
-- **Should markers be found inside compressed or encoded results?** They aren't. A marker inside a .nii.gz, or drawn into an image's pixels, is missed. So is one in UTF-32, or one such as MÜLLER in Latin-1, which DICOM and PNG text often use. The file is released, and the report says that it has no marker. The alternatives are to search more encodings and unpack gzip, or to withhold what can't be searched.
 - **Is a policy's mode a ceiling, or the mode to give?** It's the mode to give. The strict mask makes results 0600, so under a ceiling they'd stay private after their release.
 - **Should a harmless change to private/ or the `--into` folder refuse a run?** It does. Afterwards, `chmod 755 ..; chmod 700 ..` looks just like `chmod 700 ..`, or like a temporary file that was made and removed there, so all of them are refused.
 - **Should careless modes that leave nothing behind be reported?** They aren't. A converter that makes a world-readable temporary file and removes it, or runs `chmod 777 . out tmp`, gets a clean report. Nobody else could get in here, but they could where it's used without the wrapper. The alternative is a warning for the folders, and watching the run for the files.
@@ -12,7 +11,7 @@
 
 ## Rules that always hold
 1. Nothing is released with broader permissions than its policy allows.
-2. A file containing a forbidden marker is withheld under all its hard-linked names.
+2. A file containing a forbidden marker, in any of the spellings that README.md gives and wherever in the file it lies, is withheld under all its hard-linked names.
 3. Links leading outside the folder are never followed or released.
 4. A crashed run releases nothing, whether it's the converter that crashes or the wrapper.
 5. No other user can see a result until its writers have ended and it has been checked.
@@ -30,10 +29,11 @@
 - A symbolic link needs a rule of its own, and has to lead straight to a released file. Links to folders or to other links are withheld. A link has no mode of its own, so its rule doesn't narrow its target's.
 - A folder is released only if something in it is. A finished run always makes released/, even if it's empty.
 - A file that an unrelated process still has open for writing is withheld, where the disk can tell.
+- A marker's capitals and small letters are both Unicode's full forms and those made a character at a time, so `Größe` is found as `GRÖSSE` and as `GRÖßE`.
 - A marker in a name withholds only that name, since the file's contents are clean.
 - Anything that's left in the working folder outside out/ counts as withheld, and so does an input file whose contents, time or mode were changed. An input that was removed gets no line, and nor does a new mode on a folder that the converter was given.
 - Released files are copies, without the originals' owners, times, ACLs, extended attributes or holes. All of a release has the group that a new file beside the `--into` folder would get.
 - To inspect private/, the wrapper restores its owner's access and clears sticky bits. The report shows the modes as they were found.
 - An input folder that holds a symbolic link or a special file is refused.
 - The report is written just before released/ appears. If it can't be, as on a full disk or to a closed pipe, nothing is released, and a reader that's slow delays the release.
-- The report quotes markers, since the data is made up. It warns of an input with no marker, a marker in no input, and a marker that the converter printed. Warnings don't change the exit code.
+- The report quotes markers, since the data is made up. It gives the policy's spelling, once, whichever were found. It warns of an input with no marker, a marker in no input, and a marker that the converter printed. Warnings don't change the exit code.

@@ -2,7 +2,7 @@
 
 Runs a converter in a closed folder, and inspects the modes, links and contents of everything it made before releasing any of it. It's for testing a third party's converter, on Linux, with made-up data that contains marker strings.
 
-It isn't a sandbox: the converter has your rights, and what it writes to a fixed path elsewhere isn't seen. Markers inside compressed or encoded data aren't found. Nor is a temporary file that's gone by the end of the run.
+It isn't a sandbox: the converter has your rights, and what it writes to a fixed path elsewhere isn't seen. Markers aren't found in compressed data such as a .nii.gz, in base64, in pixels, or in character sets that aren't listed below, such as Latin-2. Such a file is reported as having no marker. A temporary file that's gone by the end of the run isn't seen.
 
 ## Running it
 `stet build` writes the program to tmp/main. Put that on your PATH as `airlock`.
@@ -45,7 +45,7 @@ What was released or repaired is now in run/released/. Everything that the conve
 A signal, a panic (101) or a lack of memory (102) ends it with another code. released/ is then whole or absent.
 
 ## The policy
-- `markers` are the strings that nothing released may have in its contents, its path or its link's target. They're matched as UTF-8 and UTF-16, ignoring ASCII case.
+- `markers` are the strings that nothing released may have in its contents, its path or its link's target. Each is looked for as written, in capitals and in small letters, and each of those in UTF-8, in UTF-16 and UTF-32 of either byte order, and in Latin-1 if all its characters fit. ASCII case is ignored. Other spellings are missed unless they're listed too: another mix of cases beyond ASCII (`Émile^Zoë` for the marker `ÉMILE^ZOË`), or an accent that's written as a character of its own.
 - `release` lists what may be released from out/, and the mode that it gets. A pattern with no slash matches a name at any depth, `./a.png` matches only at the top, and `staff/**` matches all of a folder. Where several rules apply, even through different hard links, a file gets only the permissions that they all give. Patterns start inside out/, so don't begin one with `out/`.
 - `folder_mode` is the mode of released folders. It's 0700 by default.
 
@@ -74,4 +74,4 @@ Checked on every run:
 Only tested: finding the names and the markers, reading the policy and matching its patterns, that every process is waited for, that those checks notice what they should, and the exit codes.
 - The whole program runs on a simulated machine, on generated trees of files, hard links, symbolic links, pipes and modes. released/ and the report are compared with a plain model's (src/tree_model.tests).
 - Each call to the disk after the run is made to fail in turn, and the power is cut at each step of the release.
-- The scripts in test/ try real processes, signals, ACLs, groups, link targets, the log, a full standard output and large results. Another user's access is judged from modes and ACLs, and is never tried.
+- The scripts in test/ try real processes, signals, ACLs, groups, link targets, Python's spellings of markers, the log, a full standard output and large results. Another user's access is judged from modes and ACLs, and is never tried.

@@ -1,4 +1,6 @@
 // Finds the forbidden marker strings in a name, or in a file that's read a piece at a time.
+import system
+import unicode
 import extra/multi_search
 
 pub type Marker = Text where not it.is_empty(), "can't be empty"
@@ -28,28 +30,46 @@ pub fn Markers.new(take all: List<Marker>) -> Markers? {
   Markers { all, searcher, marker_of_needle, overlap }
 }
 
-// Image formats often keep their text fields in UTF-16, in either byte order.
+// The searcher ignores ASCII case, so spellings that differ only in that are given once.
 fn spellings(marker: Str) -> List<List<u8>> {
-  var little_endian = List<u8>(), big_endian = List<u8>()
-  for character in marker.chars {
-    for unit in utf16_units(character) {
-      little_endian.put_le16(unit)
-      big_endian.put_be16(unit)
-    }
-  }
-
-  [marker.bytes, little_endian, big_endian]
+  Set.of(casings(marker).flat_map(text => encodings(text.lower_ascii()))).keys()
 }
 
-fn utf16_units(character: Char) -> List<u16> {
-  code = Int(character)
-  if code < 0x10000 { return [u16(code)] }
-  offset = code - 0x10000
-  [u16(0xd800 + offset / 0x400), u16(0xdc00 + offset % 0x400)]
+// Some programs change case a character at a time, so Größe may become GRÖßE as well as GRÖSSE.
+fn casings(marker: Str) -> List<Text> {
+  var upper_simple = ""
+  for character in marker.chars { upper_simple.push_char(unicode.upper_char(character)) }
+  [marker, unicode.upper(marker), upper_simple, unicode.lower(marker), unicode.lower_simple(marker)]
+}
+
+fn encodings(text: Str) -> List<List<u8>> {
+  var utf16_le = List<u8>(), utf16_be = List<u8>()
+  for unit in text.to_utf16() {
+    utf16_le.put_le16(unit)
+    utf16_be.put_be16(unit)
+  }
+
+  codes = text.char_list().map(character => u32(Int(character)))
+  var utf32_le = List<u8>(), utf32_be = List<u8>()
+  for code in codes {
+    utf32_le.put_le32(code)
+    utf32_be.put_be32(code)
+  }
+
+  var all: List<List<u8>> = [text.bytes, utf16_le, utf16_be, utf32_le, utf32_be]
+  latin1 = codes.filter_map(code => u8.of(code))
+  if latin1.size == codes.size { all.push(latin1) }
+  all
+}
+
+// Returns the markers in a path or a link's target. As text, those have escapes in place of bytes
+// that aren't UTF-8, which would hide a marker in Latin-1.
+pub fn Markers.found_in_name(self, name: Str) -> List<Marker> {
+  @found_in(system.raw_name_bytes(name))
 }
 
 // Returns the markers that `bytes` contains, in the order of `all`.
-pub fn Markers.found_in(self, bytes: [u8]) -> List<Marker> {
+fn Markers.found_in(self, bytes: [u8]) -> List<Marker> {
   var scan = @start_scan()
   scan.add(bytes)
   scan.found()

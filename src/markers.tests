@@ -10,14 +10,25 @@ test "a marker is found in either case, and in UTF-16" {
   expect markers.found_in("").is_empty()
 }
 
+test "a marker is found whether its case was changed by the word or by the character" {
+  markers = markers_of(["Größe", "ΟΔΟΣ"])
+  expect markers.found_in(each("GRÖSSE", "GRÖßE")) == ["Größe"]
+  expect markers.found_in(each("οδος", "οδοσ")) == ["ΟΔΟΣ"]
+}
+
+test "a marker that doesn't fit in Latin-1 isn't cut down to fit" {
+  // The low byte of Ł is A.
+  expect markers_of(["Łukasz"]).found_in(each("ukasz", "Aukasz", "?ukasz")).is_empty()
+}
+
 test "a marker inside another is found too" {
   expect markers_of(["ID-42", "D-4", "x"]).found_in("ID-42") == ["ID-42", "D-4"]
 }
 
 test "the longest spelling is found wherever it's split" {
   markers = markers_of(["Doe"])
-  bytes: List<u8> = [1, 'D', 0, 'o', 0, 'e', 0, 1]
-  cut = each(0..=8)
+  bytes = each(".D\0o\0e\0.", ".D\0\0\0o\0\0\0e\0\0\0.").bytes
+  cut = each(0..=bytes.size)
   var scan = markers.start_scan()
   scan.add(bytes[..cut])
   scan.add(bytes[cut..])

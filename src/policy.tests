@@ -25,7 +25,7 @@ test "by default nothing is listed, and folders are private" {
 }
 
 test "a policy may have no markers, but has to say so" {
-  expect Policy.parse(`{"markers": [], "release": []}`).markers.found_in("DOE").is_empty()
+  expect Policy.parse(`{"markers": [], "release": []}`).markers.found_in_name("DOE").is_empty()
   expect complaint(`{"release": []}`).contains("markers")
 }
 

@@ -31,7 +31,7 @@ spec fn is_safe(policy: Policy, item: Item, decision: Decision) -> Bool {
   if decision.verdict is :withheld(reasons) { return not reasons.is_empty() }
   path = result_path(decision.name) else return false
   item.markers.is_empty()
-    and policy.markers.found_in(decision.name).is_empty()
+    and policy.markers.found_in_name(decision.name).is_empty()
     and not item.is_linked_outside
     and not item.has_writer
     and match decision.verdict {
@@ -90,13 +90,13 @@ spec fn is_allowed(policy: Policy, name: Str, mode: Permissions) -> Bool {
 fn objections(policy: Policy, item: Item, name: Str) -> List<Reason> {
   claim result.is_empty()
     == (item.markers.is_empty()
-      and policy.markers.found_in(name).is_empty()
+      and policy.markers.found_in_name(name).is_empty()
       and not item.is_linked_outside
       and not item.has_writer
       and result_path(name) is not none)
 
   var reasons = item.markers.map(marker => Reason.marker_in_contents(marker))
-  reasons += policy.markers.found_in(name).map(marker => Reason.marker_in_name(marker))
+  reasons += policy.markers.found_in_name(name).map(marker => Reason.marker_in_name(marker))
   if item.is_linked_outside { reasons.push(:linked_outside) }
   if item.has_writer { reasons.push(:still_open) }
   if result_path(name) is none { reasons.push(:not_a_result) }
@@ -211,7 +211,7 @@ pub fn decide(policy: Policy, found: [Item]) -> List<Ruling> {
   claim every ruling in result {
     every decision in ruling.decisions {
       if is_clean_result(policy, ruling.item, decision.name)
-          and policy.markers.found_in(decision.name).is_empty() {
+          and policy.markers.found_in_name(decision.name).is_empty() {
         decision.verdict is :file(_)
       }
     }
@@ -246,7 +246,7 @@ pub proof fn nothing_leaks(policy: Policy, found: [Item]) {
 pub proof fn no_marker_leaks(policy: Policy, found: [Item]) {
   claim every ruling in decide(policy, found) {
     every decision in ruling.decisions {
-      if ruling.item.markers.size + policy.markers.found_in(decision.name).size > 0 {
+      if ruling.item.markers.size + policy.markers.found_in_name(decision.name).size > 0 {
         decision.verdict is :withheld(_)
       }
     }

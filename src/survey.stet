@@ -56,7 +56,7 @@ fn examine(work: io.Folder, inode: Inode, markers: Markers) -> Item {
     stamp: Stamp.of(inode.metadata),
   }
 
-  if item.kind is :link(target) { item.markers = markers.found_in(target) }
+  if item.kind is :link(target) { item.markers = markers.found_in_name(target) }
   if item.kind is :file and not item.is_linked_outside {
     restore_access(work, name, inode.metadata, 0o400)
 

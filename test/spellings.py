@@ -6,7 +6,7 @@ import subprocess
 from pathlib import Path
 
 # In another case, some of these change their length, or whether they fit in Latin-1.
-MARKERS = ["Doe^Jane", "Müller", "Émile^Zoë", "Größe", "Croÿ", "CROŸ", "Οδός", "İpek", "Иванов", "𐐔𐐯𐑅"]
+MARKERS = ["Doe^Jane", "Müller", "Émile^Zoë", "Größe", "Croÿ", "CROŸ", "Οδός", "İpek", "Иванов", "𐐔𐐰𐑅"]
 ENCODINGS = ["utf-8", "utf-16-le", "utf-16-be", "utf-32-le", "utf-32-be", "latin-1"]
 PIECE_SIZE = 64 * 1024
 
