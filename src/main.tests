@@ -250,6 +250,36 @@ test "a marker in small letters is noticed in the input, and in Latin-1 in the l
   })
 }
 
+const staff_policy = `
+  {
+    "markers": ["DOE"],
+    "release": [{"pattern": "*.png", "mode": "0644"}, {"pattern": "staff/**", "mode": "0600"}],
+    "folder_mode": "0755"
+  }
+  `
+
+test "a link doesn't get round a narrow rule" {
+  on_machine(() => {
+    scenarios.write_file("policy.json", staff_policy)
+    result = run_converter(0, work => {
+      work.make_folders("out/staff", mode: 0o700)
+      work.save("out/staff/c.png", "pixels", mode: 0o600)
+      file_details.make_symlink_below(work, "out/staff/b.png", "../a.png")
+      file_details.make_symlink_below(work, "out/d.png", "staff/c.png")
+    })
+
+    expect result.stdout.lines() == [
+      `released file   0600 "out/a.png": it's listed and has no marker, so it gets the policy's mode 0644`,
+      `released link   0777 "out/d.png": it leads to the released file "staff/c.png"`,
+      `released folder 0700 "out/staff": it holds released results, so it gets the policy's mode 0755`,
+      `withheld link   0777 "out/staff/b.png": its target's mode 0644 is broader than its own rules allow`,
+      `released file   0600 "out/staff/c.png": it's listed and has no marker, so it gets the policy's mode 0600`,
+      "4 released, 0 repaired, 1 withheld",
+    ]
+    expect result.exit_code == 1 and mode_of("run/released/staff/b.png") is none
+  })
+}
+
 fn check_tree(tree: Tree, rules: Rules) {
   on_machine(() => {
     scenarios.write_file("policy.json", rules.policy_text())
