@@ -52,10 +52,12 @@ pub spec fn Ruling.is_safe(self, policy: Policy) -> Bool {
   every decision in @decisions { is_safe(policy, @item, decision) }
 }
 
-// Whether some name is released as a regular file at this path of the release.
-spec fn releases_file(rulings: [Ruling], path: Str) -> Bool {
+// Whether some name is released as a regular file at this path of the release, with this mode.
+spec fn releases_file(rulings: [Ruling], path: Str, mode: Permissions) -> Bool {
   any ruling in rulings {
-    any decision in ruling.decisions { is_file_at(decision, path) }
+    any decision in ruling.decisions {
+      is_file_at(decision, path) and decision.verdict == :file(mode)
+    }
   }
 }
 
@@ -198,11 +200,15 @@ pub fn decide(policy: Policy, found: [Item]) -> List<Ruling> {
 
   claim every ruling in result { ruling.is_safe(policy) }
 
-  // A link that's released leads straight to a file that's released.
+  // A link that's released leads straight to a file that's released, with a mode that the link's
+  // own rules allow.
   claim every ruling in result {
     every decision in ruling.decisions {
       if decision.verdict is :link(route) and result_path(decision.name) is some(path) {
-        releases_file(result, route.destination(path))
+        any mode: Permissions {
+          releases_file(result, route.destination(path), mode)
+            and is_allowed(policy, decision.name, mode)
+        }
       }
     }
   }
@@ -221,7 +227,9 @@ pub fn decide(policy: Policy, found: [Item]) -> List<Ruling> {
   var rulings = List<Ruling>(), released = Released {}
   for at, item in in_turn {
     invariant rulings.map(ruling => ruling.item) == in_turn[..at]
-    invariant every path in released.files { releases_file(rulings, path) }
+    invariant every path in released.files {
+      any mode: Permissions { releases_file(rulings, path, mode) }
+    }
 
     decisions = judge(policy, item, released)
     for decision in decisions { released.add(decision) }

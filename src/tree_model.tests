@@ -266,6 +266,11 @@ fn Tree.faults(self, name: Str) -> List<Text> {
       :unknown => faults.push("its target has .. after a name, so it may lead outside out/")
       :at(other) => if not (@nodes.get(other)?.body is some(:file(_)) and @is_released(other)) {
         faults.push("it doesn't lead straight to a released file")
+      } else {
+        reached = @released_mode(@nodes[other])
+        if @rules.modes_for(name).any(allowed => (reached | allowed) != allowed) {
+          faults.push("its target's mode {octal(reached)} is broader than its own rules allow")
+        }
       }
     }
   }
