@@ -6,11 +6,10 @@
 - **Should a harmless change to private/ or the `--into` folder refuse a run?** It does. Afterwards, `chmod 755 ..; chmod 700 ..` looks just like `chmod 700 ..`, or like a temporary file that was made and removed there, so all of them are refused.
 - **Should careless modes that leave nothing behind be reported?** They aren't. A converter that makes a world-readable temporary file and removes it, or runs `chmod 777 . out tmp`, gets a clean report. Nobody else could get in here, but they could where it's used without the wrapper. The alternative is a warning for the folders, and watching the run for the files.
 - **Is it a crash when the converter ignores a failed helper?** It isn't. Only the converter and the processes that outlive their parents are judged, so `(write; exit 9) & wait` releases what was half written. The alternative is to trace every process, which would also refuse harmless failures, such as a `grep` that finds nothing.
-- **Should a rule narrow a link's target, or a folder?** It doesn't. With `staff/**` at 0600, a link staff/a.png to a 0644 file is released, and staff/ gets `folder_mode`, so its names may be listed. The alternative is to withhold such a link, and to let rules give folders' modes.
 - **Should a rule that matches nothing be warned of?** It isn't. If a narrowing rule is misspelled, as `out/staff/**` is, its files silently get a broader rule's mode. A warning would also appear for each kind of result that a run doesn't make.
 
 ## Rules that always hold
-1. Nothing is released with broader permissions than its policy allows.
+1. Nothing is released with broader permissions than its policy allows. No released name, even a link, reaches a file with broader permissions than that name's rules allow.
 2. A file containing a forbidden marker, in any of the spellings that README.md gives and wherever in the file it lies, is withheld under all its hard-linked names.
 3. Links leading outside the folder are never followed or released.
 4. A crashed run releases nothing, whether it's the converter that crashes or the wrapper.
@@ -26,7 +25,7 @@
 - The converter has no standard input, terminal, core dumps or `XDG_` variables. Paths in its arguments start from its working folder.
 - Its standard output and error are one pipe, which is copied to converter.log. If that can't be written, the converter is stopped and nothing is released.
 - Any mode is harmless and is replaced, except set-user-ID or set-group-ID on a file.
-- A symbolic link needs a rule of its own, and has to lead straight to a released file. Links to folders or to other links are withheld. A link has no mode of its own, so its rule doesn't narrow its target's.
+- A symbolic link needs a rule of its own, and has to lead straight to a released file. Links to folders or to other links are withheld. So is one whose target is released with a permission that any rule for the link's name doesn't give. The target's own decision doesn't change.
 - A folder is released only if something in it is. A finished run always makes released/, even if it's empty.
 - A file that an unrelated process still has open for writing is withheld, where the disk can tell.
 - A marker's capitals and small letters are both Unicode's full forms and those made a character at a time, so `Größe` is found as `GRÖSSE` and as `GRÖßE`.

@@ -46,7 +46,7 @@ A signal, a panic (101) or a lack of memory (102) ends it with another code. rel
 
 ## The policy
 - `markers` are the strings that nothing released may have in its contents, its path or its link's target. Each is looked for as written, in capitals and in small letters, and each of those in UTF-8, in UTF-16 and UTF-32 of either byte order, and in Latin-1 if all its characters fit. ASCII case is ignored. Other spellings are missed unless they're listed too: another mix of cases beyond ASCII (`Émile^Zoë` for the marker `ÉMILE^ZOË`), or an accent that's written as a character of its own.
-- `release` lists what may be released from out/, and the mode that it gets. A pattern with no slash matches a name at any depth, `./a.png` matches only at the top, and `staff/**` matches all of a folder. Where several rules apply, even through different hard links, a file gets only the permissions that they all give. Patterns start inside out/, so don't begin one with `out/`.
+- `release` lists what may be released from out/, and the mode that it gets. A pattern with no slash matches a name at any depth, `./a.png` matches only at the top, and `staff/**` matches all of a folder. Where several rules apply, even through different hard links, a file gets only the permissions that they all give. A symbolic link is withheld if its target gets more than the link's own rules give. Patterns start inside out/, so don't begin one with `out/`.
 - `folder_mode` is the mode of released folders. It's 0700 by default.
 
 ## What's proved, and what's tested
@@ -54,7 +54,7 @@ Proved of the decisions, whatever the inspection finds:
 - A file is approved only if a rule lists it, with a mode that's within every rule for each of its names. That it gets all of that mode is only tested. A set-ID file, a pipe, a socket or a device is never approved.
 - A file in which a marker was found is withheld under every name that was found for it. So is a link with one in its target, and any name with one in its path.
 - A file that has more hard links than were found isn't opened, and is withheld.
-- A symbolic link is approved only if its target is relative, doesn't climb above the top, and leads to a path at which a file is approved. That the path is the one that Linux would reach is only tested.
+- A symbolic link is approved only if its target is relative, doesn't climb above the top, and leads to a path at which a file is approved, with a mode that's within every rule for the link's own name. That the path is the one that Linux would reach is only tested.
 - Every name that was found gets one decision, and each refusal has a reason. A listed file with none of the faults is approved. That good links and folders are approved is only tested.
 
 Proved of the order of a run:

@@ -3,7 +3,7 @@ import ./items { Item, Special, result_path }
 import ./links { Route }
 import ./markers { Marker }
 import ./modes { Permissions }
-import ./policy { Policy }
+import ./policy { Policy, Rule }
 
 pub data Ruling { item: Item, decisions: List<Decision> }
 
@@ -24,6 +24,7 @@ pub type Reason =
   | leads_outside
   | roundabout_link
   | target_not_released
+  | target_too_broad(Permissions)
   | holds_nothing_released
 
 // What has to be true of every decision about an item.
@@ -119,15 +120,19 @@ fn shared_mode(policy: Policy, names: [Text]) -> Permissions {
   mode
 }
 
-// The paths of the files that have been released so far, and of the folders that the release needs.
-data Released { files: Set<Text> = Set(), folders: Set<Text> = Set() }
+// The modes of the files that have been released so far, and the folders that the release needs, by
+// their paths.
+data Released { files: Map<Text, Permissions> = Map(), folders: Set<Text> = Set() }
 
 fn Released.add(edit self, decision: Decision) {
-  claim every path in @files { (old @files).has(path) or is_file_at(decision, path) }
+  claim every path, mode in @files {
+    (old @files).get(path) == mode
+      or (is_file_at(decision, path) and decision.verdict == :file(mode))
+  }
 
   if decision.verdict is :withheld(_) { return }
   path = result_path(decision.name) else panic("only results are released")
-  if decision.verdict is :file(_) { @files.add(path) }
+  if decision.verdict is :file(mode) { @files[path] = mode }
   for at, byte in path.bytes {
     if byte == '/' { @folders.add(path[..at]) }
   }
@@ -151,7 +156,14 @@ fn verdict_for(
     }
     :link(target) => match links.read_target(target, links.depth_of(path)) {
       :inside(route) => {
-        if not released.files.has(route.destination(path)) { reasons.push(:target_not_released) }
+        if released.files.get(route.destination(path)) is some(reached) {
+          if policy.mode_for(path) is some(allowed) and (reached & ~allowed) != 0 {
+            reasons.push(:target_too_broad(reached))
+          }
+        } else {
+          reasons.push(:target_not_released)
+        }
+
         if reasons.is_empty() { return :link(route) }
       }
       :outside => reasons.push(:leads_outside)
@@ -173,7 +185,8 @@ fn judge(policy: Policy, item: Item, released: Released) -> List<Decision> {
   claim every decision in result { is_safe(policy, item, decision) }
   claim every decision in result {
     if decision.verdict is :link(route) and result_path(decision.name) is some(path) {
-      released.files.has(route.destination(path))
+      released.files.get(route.destination(path)) is some(reached)
+        and is_allowed(policy, decision.name, reached)
     }
   }
 
@@ -227,9 +240,7 @@ pub fn decide(policy: Policy, found: [Item]) -> List<Ruling> {
   var rulings = List<Ruling>(), released = Released {}
   for at, item in in_turn {
     invariant rulings.map(ruling => ruling.item) == in_turn[..at]
-    invariant every path in released.files {
-      any mode: Permissions { releases_file(rulings, path, mode) }
-    }
+    invariant every path, mode in released.files { releases_file(rulings, path, mode) }
 
     decisions = judge(policy, item, released)
     for decision in decisions { released.add(decision) }
@@ -256,6 +267,23 @@ pub proof fn no_marker_leaks(policy: Policy, found: [Item]) {
     every decision in ruling.decisions {
       if ruling.item.markers.size + policy.markers.found_in_name(decision.name).size > 0 {
         decision.verdict is :withheld(_)
+      }
+    }
+  }
+}
+
+// Nor can outsiders get at a file by way of a link that any one rule keeps from them.
+pub proof fn no_link_leaks(policy: Policy, found: [Item], narrow: Rule) {
+  require policy.rules.has(narrow) and (narrow.mode & 0o007) == 0
+  claim every ruling in decide(policy, found) {
+    every decision in ruling.decisions {
+      if decision.verdict is :link(route)
+          and result_path(decision.name) is some(path)
+          and narrow.pattern.allows(path) {
+        any mode: Permissions {
+          releases_file(decide(policy, found), route.destination(path), mode)
+            and (mode & 0o007) == 0
+        }
       }
     }
   }

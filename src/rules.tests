@@ -74,6 +74,19 @@ test "a link is released only if it leads straight to a released file" {
   ) == :withheld([:target_not_released])
 }
 
+test "each name of a link is judged by its own rules, against the mode that its target gets" {
+  found = verdicts([
+    Item { names: ["out/link.png", "out/link.csv", "out/link.tmp"], kind: :link("a.png") },
+    file("out/a.png"),
+    link("out/narrowed.csv", "b.png"),
+    Item { names: ["out/b.png", "out/b.csv"], kind: :file },
+  ])
+  expect found["out/a.png"] == :file(0o644)
+  expect found["out/link.csv"] == :withheld([:target_too_broad(0o644)])
+  expect found["out/link.tmp"] == :withheld([:unlisted])
+  expect found[each("out/link.png", "out/narrowed.csv")] is :link(_)
+}
+
 test "a folder is released only if something in it is" {
   found = verdicts([
     folder("out/a"),
