@@ -280,6 +280,51 @@ test "a link doesn't get round a narrow rule" {
   })
 }
 
+test "a pattern that begins with out/ is refused" {
+  on_machine(() => {
+    scenarios.write_file("policy.json", staff_policy.replace("staff/**", "out/staff/**"))
+    Exec.register("convert", Script {})
+    result = scenarios.run_command(arguments)
+    expect result.exit_code == 2 and result.stdout == ""
+    expect result.stderr.contains(`invalid policy: the pattern "out/staff/**"`)
+    expect mode_of("run") is none
+  })
+}
+
+test "a pattern that matches only folders, or nothing, is warned of" {
+  on_machine(() => {
+    scenarios.write_file(
+      "policy.json",
+      `
+        {"markers": ["DOE"], "release": [
+          {"pattern": "*.png", "mode": "0644"},
+          {"pattern": "staff", "mode": "0600"},
+          {"pattern": "./out/**", "mode": "0640"},
+          {"pattern": "*.csv", "mode": "0600"},
+          {"pattern": "staf/**", "mode": "0600"},
+          {"pattern": "staff", "mode": "0400"}]}
+        `,
+    )
+    result = run_only(0, work => {
+      for folder in ["out/out", "out/staff"] { work.make_folders(folder, mode: 0o700) }
+      for name in ["out/out/a.png", "out/staff/b.png"] { work.save(name, "pixels", mode: 0o600) }
+      work.save("out/c.csv", "DOE", mode: 0o600)
+    })
+
+    expect result.stdout.lines() == [
+      `withheld file   0600 "out/c.csv": it contains the marker "DOE"`,
+      `released folder 0700 "out/out": it holds released results, so it gets the policy's mode 0700`,
+      `released file   0600 "out/out/a.png": it's listed and has no marker, so it gets the policy's mode 0640`,
+      `released folder 0700 "out/staff": it holds released results, so it gets the policy's mode 0700`,
+      `released file   0600 "out/staff/b.png": it's listed and has no marker, so it gets the policy's mode 0644`,
+      `warning: the pattern "staff" matches no result`,
+      `warning: the pattern "staf/**" matches no result`,
+      "4 released, 0 repaired, 1 withheld",
+    ]
+    expect result.exit_code == 1
+  })
+}
+
 fn check_tree(tree: Tree, rules: Rules) {
   on_machine(() => {
     scenarios.write_file("policy.json", rules.policy_text())
