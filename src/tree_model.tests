@@ -85,13 +85,21 @@ pub fn Rules.policy_text(self) -> Text {
     """
 }
 
+// Each pattern of the policy, with how the names that it matches start and end.
+table Pattern | text: Str  | start: Str   | end: Str {
+  images      | "*.png"    | "out/"       | ".png"
+  sheets      | "*.csv"    | "out/"       | ".csv"
+  staff       | "staff/**" | "out/staff/" | ""
+}
+
+fn Pattern.lists(self, name: Str) -> Bool { name.starts_with(@start) and name.ends_with(@end) }
+
 // The modes of the rules that list a name such as out/a.png.
 pub fn Rules.modes_for(self, name: Str) -> List<Int> {
   var modes = List<Int>()
-  if not name.starts_with("out/") { return modes }
-  if name.ends_with(".png") { modes.push(@images.bits) }
-  if name.ends_with(".csv") { modes.push(@sheets.bits) }
-  if name.starts_with("out/staff/") { modes.push(@staff.bits) }
+  if Pattern.images.lists(name) { modes.push(@images.bits) }
+  if Pattern.sheets.lists(name) { modes.push(@sheets.bits) }
+  if Pattern.staff.lists(name) { modes.push(@staff.bits) }
   modes
 }
 
@@ -352,7 +360,18 @@ pub fn Tree.expected_report(self) -> List<Text> {
     "{lines.count(line => line.starts_with(outcome))} {outcome}"
   })
 
-  lines + [totals.join(", ")]
+  lines + @expected_warnings() + [totals.join(", ")]
+}
+
+fn Tree.expected_warnings(self) -> List<Text> {
+  var lines = List<Text>()
+  for pattern in Pattern.all {
+    if not @nodes.any((name, node) => node.body is not :folder and pattern.lists(name)) {
+      lines.push("warning: the pattern \"{pattern.text}\" matches no result")
+    }
+  }
+
+  lines
 }
 
 fn kind_word(body: Body) -> Str {
@@ -366,6 +385,7 @@ fn kind_word(body: Body) -> Str {
 
 // Leaves out which hard link was found first, and all of a release's explanation but its mode.
 pub fn abridge(line: Str) -> Text {
+  if line.starts_with("warning") { return line }
   (head, some(why)) = line.cut_text(": ") else return line
   subject = head.cut_text(" (hard link to ").0
   if line.starts_with("withheld") { return "{subject}: {why}" }
