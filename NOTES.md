@@ -6,7 +6,6 @@
 - **Should a harmless change to private/ or the `--into` folder refuse a run?** It does. Afterwards, `chmod 755 ..; chmod 700 ..` looks just like `chmod 700 ..`, or like a temporary file that was made and removed there, so all of them are refused.
 - **Should careless modes that leave nothing behind be reported?** They aren't. A converter that makes a world-readable temporary file and removes it, or runs `chmod 777 . out tmp`, gets a clean report. Nobody else could get in here, but they could where it's used without the wrapper. The alternative is a warning for the folders, and watching the run for the files.
 - **Is it a crash when the converter ignores a failed helper?** It isn't. Only the converter and the processes that outlive their parents are judged, so `(write; exit 9) & wait` releases what was half written. The alternative is to trace every process, which would also refuse harmless failures, such as a `grep` that finds nothing.
-- **Should a rule that matches nothing be warned of?** It isn't. If a narrowing rule is misspelled, as `out/staff/**` is, its files silently get a broader rule's mode. A warning would also appear for each kind of result that a run doesn't make.
 
 ## Rules that always hold
 1. Nothing is released with broader permissions than its policy allows. No released name, even a link, reaches a file with broader permissions than that name's rules allow.

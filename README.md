@@ -46,7 +46,7 @@ A signal, a panic (101) or a lack of memory (102) ends it with another code. rel
 
 ## The policy
 - `markers` are the strings that nothing released may have in its contents, its path or its link's target. Each is looked for as written, in capitals and in small letters, and each of those in UTF-8, in UTF-16 and UTF-32 of either byte order, and in Latin-1 if all its characters fit. ASCII case is ignored. Other spellings are missed unless they're listed too: another mix of cases beyond ASCII (`Émile^Zoë` for the marker `ÉMILE^ZOË`), or an accent that's written as a character of its own.
-- `release` lists what may be released from out/, and the mode that it gets. A pattern with no slash matches a name at any depth, `./a.png` matches only at the top, and `staff/**` matches all of a folder. Where several rules apply, even through different hard links, a file gets only the permissions that they all give. A symbolic link is withheld if its target gets more than the link's own rules give. Patterns start inside out/, so don't begin one with `out/`.
+- `release` lists what may be released from out/, and the mode that it gets. A pattern with no slash matches a name at any depth, `./a.png` matches only at the top, and `staff/**` matches all of a folder. Where several rules apply, even through different hard links, a file gets only the permissions that they all give. A symbolic link is withheld if its target gets more than the link's own rules give. Patterns start inside out/, so one that begins with `out/` is refused, and `./out/**` means a folder named out among the results. A pattern that matches nothing but folders gets a warning, and a withheld name counts as a match.
 - `folder_mode` is the mode of released folders. It's 0700 by default.
 
 ## What's proved, and what's tested

@@ -7,7 +7,8 @@ import ./modes { Permissions }
 
 pub data Policy { markers: Markers, rules: List<Rule>, folder_mode: Permissions }
 
-pub data Rule { pattern: glob.Pattern, mode: Permissions }
+// `written` is the pattern as the policy spells it.
+pub data Rule { pattern: glob.Pattern, written: Text, mode: Permissions }
 
 pub data InvalidPolicy { why: Text }
 
@@ -46,7 +47,11 @@ pub fn Policy.parse(text: [u8]) -> Policy {
 
   var rules = List<Rule>()
   for rule in file.release {
-    rules.push(Rule { pattern: parse_pattern(rule.pattern), mode: parse_mode(rule.mode) })
+    rules.push(Rule {
+      pattern: parse_pattern(rule.pattern),
+      written: rule.pattern,
+      mode: parse_mode(rule.mode),
+    })
   }
 
   folder_mode = parse_mode(file.folder_mode)
@@ -61,6 +66,13 @@ pub fn Policy.parse(text: [u8]) -> Policy {
 fn parse_pattern(pattern: Str) -> glob.Pattern {
   if pattern.starts_with("/") {
     fail InvalidPolicy { why: "the pattern {json.quote(pattern)} has to be relative to out/" }
+  }
+
+  // The report's names begin with out/, so this is an easy way to write a rule that never applies.
+  if pattern.starts_with("out/") {
+    fail InvalidPolicy {
+      why: "the pattern {json.quote(pattern)} has to leave off out/, since patterns start inside it",
+    }
   }
 
   glob.Pattern.read(pattern, glob.Options { max_pattern_bytes: system.no_limit }) catch e {

@@ -24,6 +24,11 @@ test "by default nothing is listed, and folders are private" {
   expect policy.folder_mode == 0o700
 }
 
+test "a pattern can name a result called out, or one that starts like it" {
+  (pattern, path) = each(("./out/**", "out/a"), ("out", "out"), ("output/*", "output/a"))
+  expect with_rules(`{"mode": "0640", "pattern": "` + pattern + `"}`).mode_for(path) == 0o640
+}
+
 test "a policy may have no markers, but has to say so" {
   expect Policy.parse(`{"markers": [], "release": []}`).markers.found_in_name("DOE").is_empty()
   expect complaint(`{"release": []}`).contains("markers")

@@ -1,7 +1,8 @@
 // Findings that decide nothing, but that the reader of a clean report should know of.
 import json { quote }
-import ./items { Item }
+import ./items { Item, result_path }
 import ./markers { Marker }
+import ./policy { Rule }
 
 // A misspelled marker, or an input without one, would let a leak pass unnoticed.
 pub fn about_input(markers: [Marker], given: [Item]) -> List<Text> {
@@ -26,6 +27,22 @@ pub fn about_input(markers: [Marker], given: [Item]) -> List<Text> {
 
 pub fn about_log(printed: [Marker]) -> List<Text> {
   printed.map(marker => "the converter printed the marker {quote(marker)}")
+}
+
+// If a narrowing rule is misspelled, its files get a broader rule's mode. Rules don't apply to
+// folders, so matching one doesn't count.
+pub fn about_patterns(rules: [Rule], found: [Item]) -> List<Text> {
+  var unused = Set<Text>()
+  for rule in rules {
+    if not found.any(item => applies_to(rule, item)) { unused.add(rule.written) }
+  }
+
+  unused.map(pattern => "the pattern {quote(pattern)} matches no result")
+}
+
+fn applies_to(rule: Rule, item: Item) -> Bool {
+  item.kind is not :folder
+    and item.names.any(name => result_path(name) is some(path) and rule.pattern.allows(path))
 }
 
 test "unmarked inputs and unused markers are pointed out" {

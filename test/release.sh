@@ -83,7 +83,7 @@ expect_nothing_released
 # Names that aren't UTF-8, or that have control characters.
 expect_exit 0 sh -ec 'cd out; name=$(printf "a\377\n\033.png"); touch "$name"; ln -s "$name" b.png'
 [ -f "run/released/$(printf 'a\377\n\033.png')" ] && [ -f run/released/b.png ] || fail "a name changed"
-[ "$(wc -l < report)" = 3 ] || fail "a name broke its line"
+[ "$(wc -l < report)" = 4 ] || fail "a name broke its line"
 expect_exit 0 touch "$(printf 'out/a\377\302\233\342\200\256.png')"
 if LC_ALL=C grep -q '[^ -~]' report; then fail "a name can control the terminal"; fi
 
