@@ -325,6 +325,29 @@ test "a pattern that matches only folders, or nothing, is warned of" {
   })
 }
 
+test "folders that were left open and an input that has gone are warned of" {
+  on_machine(() => {
+    scenarios.write_file("policy.json", staff_policy)
+    result = run_converter(0, work => {
+      work.remove("in/scan.dcm")
+      for (name, mode) in [("", 0o777), ("out", 0o777), ("tmp", 0o750), ("home", 0o500)] {
+        file_details.set_metadata(work, name, mode: mode)
+      }
+    })
+
+    expect result.stdout.lines() == [
+      `released file   0600 "out/a.png": it's listed and has no marker, so it gets the policy's mode 0644`,
+      `warning: the converter left "." open to other users, with mode 0777`,
+      `warning: the converter left "out" open to other users, with mode 0777`,
+      `warning: the converter left "tmp" open to other users, with mode 0750`,
+      `warning: the converter removed "in/scan.dcm"`,
+      `warning: the pattern "staff/**" matches no result`,
+      "1 released, 0 repaired, 0 withheld",
+    ]
+    expect result.exit_code == 0
+  })
+}
+
 fn check_tree(tree: Tree, rules: Rules) {
   on_machine(() => {
     scenarios.write_file("policy.json", rules.policy_text())
