@@ -2,6 +2,7 @@
 import exec { Script }
 import file_details
 import server/scenarios { CommandResult, main_host, start_command }
+import ./modes { Mode }
 import ./tree_model { Entry, LeftMode, Place, Rules, Tree }
 
 with scenarios
@@ -345,6 +346,68 @@ test "folders that were left open and an input that has gone are warned of" {
       "1 released, 0 repaired, 0 withheld",
     ]
     expect result.exit_code == 0
+  })
+}
+
+// Makes the input a folder of these files.
+fn make_input_folder(names: [Text]) {
+  main_host().run_function(() => io.remove("scan.dcm"))
+  for name in names { scenarios.write_file("scan.dcm/{name}", "DOE") }
+}
+
+// Each of these is in the order of its names, which isn't the order that a walk finds them in.
+const input_files: List<Text> = ["a.dcm", "series/b.dcm", "z.dcm"]
+const given_folders: List<Text> = [".", "home", "in", "in/series", "out", "tmp"]
+
+type Fate = kept | removed | moved_to_out | moved_away | replaced_by_folder
+
+fn Fate.befall(self, work: io.Folder, name: Str) {
+  last = name.cut_last('/').1 else panic("it's in in/")
+  match self {
+    :kept => {}
+    :removed => work.remove(name)
+    :moved_to_out => work.rename(name, "out/{last}")
+    :moved_away => work.rename_new(name, last, into: io.Folder.open_to_edit("."))
+    :replaced_by_folder => {
+      work.remove(name)
+      work.make_folders(name, mode: 0o755)
+    }
+  }
+}
+
+test "whatever is done to what the converter was given, the warnings tell of just that" (
+  left_modes: [Mode?; 6],
+  fates: [Fate; 3],
+) {
+  var expected: List<Text> = [`printed the marker "DOE"`]
+  for at, name in given_folders {
+    if left_modes[at] is some(mode) and mode % 0o100 != 0 {
+      expected.push("left \"{name}\" open to other users, with mode {Int(mode).to_radix(8, 4)}")
+    }
+  }
+
+  for at, name in input_files {
+    if fates[at] is :removed | :moved_to_out | :moved_away {
+      expected.push("removed \"in/{name}\"")
+    }
+  }
+
+  on_machine(() => {
+    make_input_folder(input_files)
+    result = run_converter(0, work => {
+      io.open_to_write("run/private/converter.log").add("DOE")
+      for at, name in input_files { fates[at].befall(work, "in/{name}") }
+      for at, name in reverse given_folders {
+        if left_modes[at] is some(mode) {
+          file_details.set_metadata(work, name.trim_prefix("."), mode: mode)
+        }
+      }
+    })
+
+    expect result.stdout.lines().filter(line => line.starts_with("warning")).map(line => copy line)
+      == expected.map(deed => "warning: the converter {deed}")
+    expect result.exit_code
+      == if fates.any(fate => fate is :moved_to_out | :replaced_by_folder) { 1 } else { 0 }
   })
 }
 

@@ -365,6 +365,13 @@ pub fn Tree.expected_report(self) -> List<Text> {
 
 fn Tree.expected_warnings(self) -> List<Text> {
   var lines = List<Text>()
+  for name in given_folders.sorted() {
+    mode = octal(@nodes[name].mode)
+    if not mode.ends_with("00") {
+      lines.push("warning: the converter left \"{name}\" open to other users, with mode {mode}")
+    }
+  }
+
   for pattern in Pattern.all {
     if not @nodes.any((name, node) => node.body is not :folder and pattern.lists(name)) {
       lines.push("warning: the pattern \"{pattern.text}\" matches no result")
