@@ -29,9 +29,11 @@
 - A file that an unrelated process still has open for writing is withheld, where the disk can tell.
 - A marker's capitals and small letters are both Unicode's full forms and those made a character at a time, so `Größe` is found as `GRÖSSE` and as `GRÖßE`.
 - A marker in a name withholds only that name, since the file's contents are clean.
-- Anything that's left in the working folder outside out/ counts as withheld, and so does an input file whose contents, time or mode were changed. An input that was removed gets no line, and nor does a new mode on a folder that the converter was given.
+- Anything that's left in the working folder outside out/ counts as withheld, and so does an input file whose contents, time or mode were changed.
 - Released files are copies, without the originals' owners, times, ACLs, extended attributes or holes. All of a release has the group that a new file beside the `--into` folder would get.
 - To inspect private/, the wrapper restores its owner's access and clears sticky bits. The report shows the modes as they were found.
 - An input folder that holds a symbolic link or a special file is refused.
 - The report is written just before released/ appears. If it can't be, as on a full disk or to a closed pipe, nothing is released, and a reader that's slow delays the release.
-- The report quotes markers, since the data is made up. It gives the policy's spelling, once, whichever were found. It warns of an input with no marker, a marker in no input, and a marker that the converter printed. Warnings don't change the exit code.
+- The report quotes markers, since the data is made up. It gives the policy's spelling, once, whichever were found.
+- Warnings don't change the exit code. In order, they're for: an input with no marker; a marker in no input; a marker that the converter printed; given folders that were left with any permission for group or others, by name; input files whose names no longer exist, by name; and patterns that match no result, in the policy's order and each once.
+- The given folders are the working folder (`"."`), in/ and the input's folders below it, out/, tmp/ and home/. They and the inputs are known by name, so a folder that's made again still counts, and an input that's renamed counts as removed.

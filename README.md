@@ -34,6 +34,8 @@ withheld file   0644 "tmp/copy": it contains the marker "DOE^JANE"; it isn't in 
 ```
 What was released or repaired is now in run/released/. Everything that the converter made, and what it printed (converter.log), stays in run/private/, which only you can enter. Delete that when you've finished with it. Each run needs a new `--into` folder.
 
+The report also warns of careless acts, such as removing an input, or leaving a folder that the converter was given open to other users. Warnings don't change the exit code.
+
 | Exit code | Meaning |
 |-|-|
 | 0 | Nothing was withheld. |
@@ -71,7 +73,7 @@ Checked on every run:
 - private/ and the `--into` folder have no new access, owner or entries, and their status change times haven't moved. That relies on the disk to keep those times.
 - Each file is scanned again as it's copied. One that has a marker by then, or another size, time or checksum, stops the whole release. The checksum is xxHash, which a hostile program could match.
 
-Only tested: finding the names and the markers, reading the policy and matching its patterns, that every process is waited for, that those checks notice what they should, and the exit codes.
+Only tested: finding the names and the markers, reading the policy and matching its patterns, that every process is waited for, that those checks notice what they should, the warnings, and the exit codes.
 - The whole program runs on a simulated machine, on generated trees of files, hard links, symbolic links, pipes and modes. released/ and the report are compared with a plain model's (src/tree_model.tests).
 - Each call to the disk after the run is made to fail in turn, and the power is cut at each step of the release.
 - The scripts in test/ try real processes, signals, ACLs, groups, link targets, Python's spellings of markers, the log, a full standard output and large results. Another user's access is judged from modes and ACLs, and is never tried.

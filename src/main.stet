@@ -158,11 +158,15 @@ fn convert_and_release(
   folder.check_still_closed()
   folder.check_no_strays()
   folder.check_untouched()
+  work_mode = folder.work_mode()
   found = survey(folder.work(), policy.markers)
   rulings = rules.decide(policy, found)
+
   var report = Report.new(rulings, given)
   report.warn(warnings.about_input(policy.markers.all, given))
   report.warn(warnings.about_log(read_contents(folder.log, policy.markers, _ => {}).markers))
+  report.warn(warnings.about_open_folders(work_mode, given, found))
+  report.warn(warnings.about_removed_inputs(given, found))
   report.warn(warnings.about_patterns(policy.rules, found))
 
   staged = release.prepare(folder, policy, rulings)

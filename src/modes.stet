@@ -10,6 +10,8 @@ pub spec fn is_within(mode: u16, allowed: u16) -> Bool { (mode & ~allowed) == 0 
 
 pub fn is_set_id(mode: Mode) -> Bool { (mode & 0o6000) != 0 }
 
+pub fn octal(mode: u16) -> Text { Int(mode).to_radix(8, 4) }
+
 pub fn parse_permissions(digits: Str) -> Permissions? { Permissions.of(try digits.parse_digits(8)) }
 
 expect parse_permissions("0640") == 0o640 and parse_permissions("640") == 0o640

@@ -1,6 +1,7 @@
 // Explains every decision, with a line for each name.
 import json { quote }
 import ./items { Item, Kind }
+import ./modes { octal }
 import ./rules { Decision, Reason, Ruling }
 
 type Outcome = released | repaired | withheld
@@ -133,5 +134,3 @@ fn kind_name(kind: Kind) -> Text {
     :special(special) => special.name
   }
 }
-
-fn octal(mode: u16) -> Text { Int(mode).to_radix(8, 4) }

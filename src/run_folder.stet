@@ -115,6 +115,12 @@ pub fn RunFolder.work(self) -> io.Folder {
   @private.subfolder("work")
 }
 
+// The mode that the converter left on work/. Ask before calling `work`, which replaces it.
+pub fn RunFolder.work_mode(self) -> Mode {
+  found = file_details.metadata_in(@private, "work") else fail @private.error("work", :missing)
+  Mode(found.mode)
+}
+
 // Makes an empty folder to build the release in. It takes nothing from the converter, which may
 // have left files under that name, or a default ACL on private/.
 pub fn RunFolder.new_stage(self) -> io.Folder {

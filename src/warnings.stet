@@ -2,6 +2,7 @@
 import json { quote }
 import ./items { Item, result_path }
 import ./markers { Marker }
+import ./modes { Mode, octal }
 import ./policy { Rule }
 
 // A misspelled marker, or an input without one, would let a leak pass unnoticed.
@@ -27,6 +28,37 @@ pub fn about_input(markers: [Marker], given: [Item]) -> List<Text> {
 
 pub fn about_log(printed: [Marker]) -> List<Text> {
   printed.map(marker => "the converter printed the marker {quote(marker)}")
+}
+
+// private/ keeps other users out of these folders, but nothing does where the converter is really
+// used. `work_mode` is that of the working folder itself.
+pub fn about_open_folders(work_mode: Mode, given: [Item], found: [Item]) -> List<Text> {
+  given_folders = Set.of(names_of(given, :folder))
+  var left: List<(Text, Mode)> = [(".", work_mode)]
+  for item in found {
+    if item.kind is :folder and given_folders.has(item.names[0]) {
+      left.push((item.names[0], item.mode))
+    }
+  }
+
+  left.retain(((_, mode)) => (mode & 0o077) != 0)
+  left.sorted().map(((name, mode)) => {
+    "the converter left {quote(name)} open to other users, with mode {octal(mode)}"
+  })
+}
+
+// An input that has gone may have been moved to where the survey can't see it.
+pub fn about_removed_inputs(given: [Item], found: [Item]) -> List<Text> {
+  var removed = Set.of(names_of(given, :file))
+  for item in found {
+    for name in item.names { _ = removed.swap_remove(name) }
+  }
+
+  removed.keys().sorted().map(name => "the converter removed {quote(name)}")
+}
+
+fn names_of(all: [Item], kind: items.Kind) -> List<Text> {
+  all.filter(item => item.kind == kind).flat_map(item => copy item.names)
 }
 
 // If a narrowing rule is misspelled, its files get a broader rule's mode. Rules don't apply to
@@ -56,4 +88,10 @@ test "unmarked inputs and unused markers are pointed out" {
     `"in/b" contains no marker, so a copy of it wouldn't be noticed`,
     `no input contains the marker "ROE"`,
   ]
+}
+
+test "a link or a file in place of a given folder isn't an open folder" {
+  folder = Item { names: ["tmp"], kind: :folder, mode: 0o700 }
+  replacement = Item { ..folder, kind: each(:link("/tmp"), :file), mode: 0o777 }
+  expect about_open_folders(0o700, [folder], [replacement]).is_empty()
 }
