@@ -411,6 +411,19 @@ test "whatever is done to what the converter was given, the warnings tell of jus
   })
 }
 
+test "once a link is taken out of the input, the same command works" {
+  on_machine(() => {
+    make_input_folder(input_files)
+    main_host().run_function(() => file_details.make_symlink("a.dcm", "scan.dcm/link"))
+    result = scenarios.run_command(arguments)
+    expect result.exit_code == 2 and result.stdout == "" and result.stderr.contains("symbolic")
+    expect mode_of("run") is none
+
+    main_host().run_function(() => io.remove("scan.dcm/link"))
+    expect run_converter(0, _ => {}).exit_code == 0
+  })
+}
+
 fn check_tree(tree: Tree, rules: Rules) {
   on_machine(() => {
     scenarios.write_file("policy.json", rules.policy_text())
