@@ -14,6 +14,7 @@
 4. A crashed run releases nothing, whether it's the converter that crashes or the wrapper.
 5. No other user can see a result until its writers have ended and it has been checked.
 6. Everything that a finished converter left in its folder gets a decision, and the report explains it.
+7. A failed setup removes nothing that it didn't make.
 
 ## Other rules
 - The wrapper waits for every process that the converter starts, with no time limit unless `--timeout` gives one.
@@ -33,6 +34,7 @@
 - Released files are copies, without the originals' owners, times, ACLs, extended attributes or holes. All of a release has the group that a new file beside the `--into` folder would get.
 - To inspect private/, the wrapper restores its owner's access and clears sticky bits. The report shows the modes as they were found.
 - An input folder that holds a symbolic link or a special file is refused.
+- A run that ends with code 2 removes the `--into` folder if it made it. If someone else has put a file beside private/ meanwhile, or the system refuses, the folder stays and a message says so. One that has been renamed or replaced is left alone.
 - The report is written just before released/ appears. If it can't be, as on a full disk or to a closed pipe, nothing is released, and a reader that's slow delays the release.
 - The report quotes markers, since the data is made up. It gives the policy's spelling, once, whichever were found.
 - Warnings don't change the exit code. In order, they're for: an input with no marker; a marker in no input; a marker that the converter printed; given folders that were left with any permission for group or others, by name; input files whose names no longer exist, by name; and patterns that match no result, in the policy's order and each once.

@@ -40,7 +40,7 @@ The report also warns of careless acts, such as removing an input, or leaving a 
 |-|-|
 | 0 | Nothing was withheld. |
 | 1 | Something was withheld, and the rest was released. |
-| 2 | The run couldn't be set up, so the converter wasn't started. |
+| 2 | The run couldn't be set up, so the converter wasn't started. If it made the `--into` folder, it has removed it, or says why it couldn't. |
 | 3 | The converter didn't start, failed, timed out, opened or changed private/ or the `--into` folder, even for a moment, or wrote beside its working folder. Nothing was released. |
 | 4 | Inspecting, writing the log or the report, or releasing failed. Nothing was released, whatever the report says, unless the message says that the release may not have been saved. |
 
@@ -60,6 +60,7 @@ Proved of the decisions, whatever the inspection finds:
 - Every name that was found gets one decision, and each refusal has a reason. A listed file with none of the faults is approved. That good links and folders are approved is only tested.
 
 Proved of the order of a run:
+- A setup that fails after it has made and opened the `--into` folder goes on to the step that removes it. That step is never taken unless this run made the folder, or once the converter has started. What it removes, and undoing a folder that can't be opened, are only tested.
 - Building the release begins only after the converter has been waited for and every exit that was collected was 0, and after that, the checks for opened folders, changed folders and files beside the working folder have passed.
 - What's staged and reported is what was decided about an inspection that was made after the run.
 - released/ gets its name only after filling it, syncing it and writing the report have succeeded. The step that opens the `--into` folder to other users waits for those too.
@@ -75,5 +76,5 @@ Checked on every run:
 
 Only tested: finding the names and the markers, reading the policy and matching its patterns, that every process is waited for, that those checks notice what they should, the warnings, and the exit codes.
 - The whole program runs on a simulated machine, on generated trees of files, hard links, symbolic links, pipes and modes. released/ and the report are compared with a plain model's (src/tree_model.tests).
-- Each call to the disk after the run is made to fail in turn, and the power is cut at each step of the release.
+- Each call to the disk in the setup and after the run is made to fail in turn, and the power is cut at each step of the release.
 - The scripts in test/ try real processes, signals, ACLs, groups, link targets, Python's spellings of markers, the log, a full standard output and large results. Another user's access is judged from modes and ACLs, and is never tried.

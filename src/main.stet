@@ -10,7 +10,7 @@ import ./policy { InvalidPolicy, Policy }
 import ./release
 import ./report { Report }
 import ./rules
-import ./run_folder { FolderOpened, FolderTouched, RunFolder, Strayed }
+import ./run_folder { FolderOpened, FolderTouched, NewFolder, RunFolder, Strayed }
 import ./survey { read_contents, survey }
 import ./warnings
 
@@ -49,6 +49,9 @@ claim before io.Folder.rename_new(_, _, _, _, _) {
 
 // Until then, the --into folder is left closed, with any strays that it holds.
 claim before RunFolder.open_top(_) { release.prepare returned _ and print_report returned _ }
+
+// A folder is only removed by the run that made it, and never once the converter has been in it.
+claim before NewFolder.remove(_) { NewFolder.make returned _ and converter.run never called }
 
 // Only these may change files, so a new way to do that has to be added here.
 claim never uses files except [
@@ -101,18 +104,24 @@ fn read_policy(path: Path) -> Policy {
   }
 }
 
-fn prepare(input: Path, into: Path) -> RunFolder {
+// Returns the run's folder, and what the converter is given in it.
+fn prepare(input: Path, into: Path, policy: Policy) -> (RunFolder, List<Item>) {
   input_prefix = "{io.real_path(input).trim_suffix("/")}/"
-  folder = RunFolder.create(into)
+  made = NewFolder.make(into)
+  {
+    // io.is_within could tell before the folder is made, but it needs the right to edit the input.
+    if io.real_path(into).starts_with(input_prefix) {
+      fail Failure { status: :not_set_up, message: "--into can't be inside --input" }
+    }
 
-  // io.is_within could tell before the folder is made, but it needs the right to edit the input.
-  if io.real_path(into).starts_with(input_prefix) {
-    io.remove_tree(into)
-    fail Failure { status: :not_set_up, message: "--into can't be inside --input" }
+    folder = RunFolder.create(made)
+    inputs.copy_input(input, folder.work().subfolder("in"))
+    given = survey(folder.work(), policy.markers)
+    (folder, given)
+  } catch e {
+    made.remove()
+    fail e
   }
-
-  inputs.copy_input(input, folder.work().subfolder("in"))
-  folder
 }
 
 // A path such as ./convert is meant from where the user is, and not from the converter's folder.
@@ -187,14 +196,14 @@ fn print_report(report: Report) {
 fn run(options: Options) -> Report {
   claim if succeeds { release.Staged.publish returned _ }
   claim if fails Failure { status: :not_set_up, .. } { converter.run never called }
+  claim if fails Failure { status: :not_set_up, .. } {
+    after NewFolder.make returned _ { NewFolder.remove called }
+  }
+
   claim if fails Failure { status: :crashed, .. } { release.Staged.publish never called }
 
   policy = read_policy(options.policy.path())
-  (folder, given) = {
-    prepared = prepare(options.input.path(), options.into.path())
-    contents = survey(prepared.work(), policy.markers)
-    (prepared, contents)
-  } catch io.Error(e) {
+  (folder, given) = prepare(options.input.path(), options.into.path(), policy) catch io.Error(e) {
     fail Failure { status: :not_set_up, message: "{e}" }
   }
 

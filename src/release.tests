@@ -1,5 +1,6 @@
 import system { FakeDisk }
 import unix
+import ./run_folder { NewFolder }
 import ./survey
 
 with Fs, Disk, FileInfo, FileControl = FakeDisk.new()
@@ -16,7 +17,7 @@ data Checked { run: RunFolder, policy: Policy, rulings: List<Ruling> }
 fn Checked.publish(self) { prepare(@run, @policy, @rulings).publish() }
 
 fn checked_run() -> Checked {
-  run = RunFolder.create("run")
+  run = RunFolder.create(NewFolder.make("run"))
   work = run.work()
   work.make_folders("out/a")
   work.save("out/a/b.png", "pixels")

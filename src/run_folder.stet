@@ -37,14 +37,50 @@ pub data FolderTouched { path: Text }
 // The converter wrote beside its working folder, where the survey wouldn't see it.
 pub data Strayed { path: Text }
 
+// A top folder that this run has made, and so may remove. While it's held open, no other folder can
+// get its inode number.
+pub type NewFolder { path: Path, opened: io.Folder }
+
 // Fails if the path is taken, so two runs never share a folder.
-pub fn RunFolder.create(path: Path) -> RunFolder {
+pub fn NewFolder.make(path: Path) -> NewFolder {
+  // The sync is a step of its own, so that a failure shows whether the folder was made.
+  file_details.make_folder(path, 0o755, durable: false)
+  {
+    io.sync_parent(path)
+    NewFolder { path, opened: io.Folder.open_to_edit(path) }
+  } catch e {
+    io.remove(path) catch cause { report_left_behind(cause) }
+    fail e
+  }
+}
+
+// Undoes a failed setup. Meanwhile someone else may have put a file in the folder, or replaced it
+// with another run's, and those stay.
+pub fn NewFolder.remove(self) {
+  {
+    found = file_details.metadata(@path, false) else return
+    if not found.is_same_file(file_details.metadata_of(@opened)) { return }
+
+    // Under some masks, even its owner can't look inside it.
+    if io.remove_folder_if_empty(@path) { return }
+    @opened.remove_tree("private")
+    io.remove(@path)
+  } catch cause {
+    report_left_behind(cause)
+  }
+}
+
+// This is said as well as why the setup failed, and not in its place.
+fn report_left_behind(cause: io.Error) {
+  Log.line("airlock: the --into folder couldn't be removed: {cause}")
+}
+
+pub fn RunFolder.create(made: NewFolder) -> RunFolder {
   claim if succeeds { (result.top_before.mode & 0o077) == 0 }
   claim if succeeds { (result.private_before.mode & 0o077) == 0 }
   claim if succeeds { RunFolder.wait_for_disk_clock returned _ }
 
-  file_details.make_folder(path, 0o755)
-  top = io.Folder.open_to_edit(path)
+  top = io.Folder.open_to_edit(made.path)
   remove_default_acl(top)
   top.make_folders("private", mode: 0o700)
   top_release_mode = Mode(file_details.metadata_of(top).mode)
