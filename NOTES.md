@@ -1,11 +1,7 @@
 # Notes
 
 ## Open questions
-- **How closed is a "closed folder"?** I took it to mean closed to other users. The converter is treated as careless and not as hostile, so it isn't sandboxed: a file that it writes to a fixed path elsewhere gets the strict mask, but isn't seen. A converter that leaves a readable copy of its input beside the `--into` folder still gets exit code 0. The alternative is a sandbox.
-- **Is a policy's mode a ceiling, or the mode to give?** It's the mode to give. The strict mask makes results 0600, so under a ceiling they'd stay private after their release.
-- **Should a harmless change to private/ or the `--into` folder refuse a run?** It does. Afterwards, `chmod 755 ..; chmod 700 ..` looks just like `chmod 700 ..`, or like a temporary file that was made and removed there, so all of them are refused.
-- **Should careless modes that leave nothing behind be reported?** They aren't. A converter that makes a world-readable temporary file and removes it, or runs `chmod 777 . out tmp`, gets a clean report. Nobody else could get in here, but they could where it's used without the wrapper. The alternative is a warning for the folders, and watching the run for the files.
-- **Is it a crash when the converter ignores a failed helper?** It isn't. Only the converter and the processes that outlive their parents are judged, so `(write; exit 9) & wait` releases what was half written. The alternative is to trace every process, which would also refuse harmless failures, such as a `grep` that finds nothing.
+None.
 
 ## Rules that always hold
 1. Nothing is released with broader permissions than its policy allows. No released name, even a link, reaches a file with broader permissions than that name's rules allow.
@@ -17,9 +13,11 @@
 7. A failed setup removes nothing that it didn't make.
 
 ## Other rules
+- Closed means closed to other users. There's no sandbox, and neither the folders above `--into` nor temporary files that have gone are watched.
+- A policy's mode is the mode to give, and not a ceiling. Folders always get `folder_mode`, whatever rules match them.
 - The wrapper waits for every process that the converter starts, with no time limit unless `--timeout` gives one.
-- A run has crashed if the converter, or any of its processes that outlives its parent, ends with anything but exit code 0. The rest are then killed, and nothing is inspected or reported but the cause.
-- A run is refused if anything changes private/ or the `--into` folder themselves while the converter runs: their mode, owner, ACLs, name or entries, even if it's put back. A folder that was left open gets its mode and owner back. The folders above `--into` aren't watched.
+- A run has crashed if the converter, or any of its processes that outlives its parent, ends with anything but exit code 0. The rest are then killed, and nothing is inspected or reported but the cause. A failed helper that its parent ignores isn't a crash.
+- A run is refused if anything changes private/ or the `--into` folder themselves while the converter runs: their mode, owner, ACLs, name or entries, even if the change is harmless or is put back. A folder that was left open gets its mode and owner back.
 - The `--into` folder is 0700 until just before the release, when it gets 0755 less the caller's mask. After a crashed or refused run it stays closed, with whatever the converter put there, even a folder named released/. So trust the exit code, and not that name.
 - SIGINT, SIGQUIT, SIGTERM and SIGHUP stop the converter's processes. If another signal, such as SIGKILL, ends the wrapper, the converter is killed, but its own children may run on, and a folder that it opened stays open.
 - The converter has no standard input, terminal, core dumps or `XDG_` variables. Paths in its arguments start from its working folder.
@@ -38,4 +36,5 @@
 - The report is written just before released/ appears. If it can't be, as on a full disk or to a closed pipe, nothing is released, and a reader that's slow delays the release.
 - The report quotes markers, since the data is made up. It gives the policy's spelling, once, whichever were found.
 - Warnings don't change the exit code. In order, they're for: an input with no marker; a marker in no input; a marker that the converter printed; given folders that were left with any permission for group or others, by name; input files whose names no longer exist, by name; and patterns that match no result, in the policy's order and each once.
+- A pattern with braces is judged as a whole, so `{*.csv,out/staff/**}` isn't refused, and gets no warning if any part of it matches.
 - The given folders are the working folder (`"."`), in/ and the input's folders below it, out/, tmp/ and home/. They and the inputs are known by name, so a folder that's made again still counts, and an input that's renamed counts as removed.

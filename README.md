@@ -4,6 +4,8 @@ Runs a converter in a closed folder, and inspects the modes, links and contents 
 
 It isn't a sandbox: the converter has your rights, and what it writes to a fixed path elsewhere isn't seen. Markers aren't found in compressed data such as a .nii.gz, in base64, in pixels, or in character sets that aren't listed below, such as Latin-2. Such a file is reported as having no marker. A temporary file that's gone by the end of the run isn't seen.
 
+Paths over 4 KB are slow, in the input or the results: a tree with paths of 6 KB takes minutes.
+
 ## Running it
 `stet build` writes the program to tmp/main. Put that on your PATH as `airlock`.
 
@@ -60,7 +62,7 @@ Proved of the decisions, whatever the inspection finds:
 - Every name that was found gets one decision, and each refusal has a reason. A listed file with none of the faults is approved. That good links and folders are approved is only tested.
 
 Proved of the order of a run:
-- A setup that fails after it has made and opened the `--into` folder goes on to the step that removes it. That step is never taken unless this run made the folder, or once the converter has started. What it removes, and undoing a folder that can't be opened, are only tested.
+- If a run has made and opened the `--into` folder, and then says that it couldn't be set up, it has taken the step that removes that folder. That step is never taken unless this run made the folder, or once the converter has started. What it removes is only tested, as is removing a folder that was made but couldn't be synced or opened.
 - Building the release begins only after the converter has been waited for and every exit that was collected was 0, and after that, the checks for opened folders, changed folders and files beside the working folder have passed.
 - What's staged and reported is what was decided about an inspection that was made after the run.
 - released/ gets its name only after filling it, syncing it and writing the report have succeeded. The step that opens the `--into` folder to other users waits for those too.
