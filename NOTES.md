@@ -1,16 +1,18 @@
 # Notes
 
 ## Open questions
-None.
+- Should a sparse entry of a tar (`tar -S`) be read? Its stored bytes aren't the file's, so for now it's withheld as unsupported compression.
 
 ## Rules that always hold
 1. Nothing is released with broader permissions than its policy allows. No released name, even a link, reaches a file with broader permissions than that name's rules allow.
-2. A file containing a forbidden marker, in any of the spellings that README.md gives and wherever in the file it lies, is withheld under all its hard-linked names.
+2. A file containing a forbidden marker, in any of the spellings that README.md gives and wherever in the file it lies, at any level of packing, is withheld under all its hard-linked names.
 3. Links leading outside the folder are never followed or released.
 4. A crashed run releases nothing, whether it's the converter that crashes or the wrapper.
 5. No other user can see a result until its writers have ended and it has been checked.
 6. Everything that a finished converter left in its folder gets a decision, and the report explains it.
 7. A failed setup removes nothing that it didn't make.
+8. A file that's recognized as packed is released only if all of it, at every level, was read and had no marker and no fault.
+9. Checking an archive never follows its links, or writes anything outside private/.
 
 ## Other rules
 - Closed means closed to other users. There's no sandbox, and neither the folders above `--into` nor temporary files that have gone are watched.
@@ -38,3 +40,14 @@ None.
 - Warnings don't change the exit code. In order, they're for: an input with no marker; a marker in no input; a marker that the converter printed; given folders that were left with any permission for group or others, by name; input files whose names no longer exist, by name; and patterns that match no result, in the policy's order and each once.
 - A pattern with braces is judged as a whole, so `{*.csv,out/staff/**}` isn't refused, and gets no warning if any part of it matches.
 - The given folders are the working folder (`"."`), in/ and the input's folders below it, out/, tmp/ and home/. They and the inputs are known by name, so a folder that's made again still counts, and an input that's renamed counts as removed.
+
+### Packed files
+- A gzip is known by its first three bytes, a zip by its first record, and a tar by its first header's checksum or its `ustar` mark. bzip2's signature is `BZh` and a digit from 1 to 9. A zip that follows other bytes, such as a self-extracting one, isn't recognized.
+- A file's reasons are its contents' markers, each once in the policy's order, then its first fault, then the rest. Faults are met in the order of the bytes, and one that a zip's directory shows counts at the start of its entry.
+- An entry's headers and padding are part of it. A marker that's both in an entry and outside any is reported with the entry.
+- No entry is named for damage to the gzip around an archive, for a tar header that can't be read, for bytes between entries or in two of them, or for a zip that's cut short.
+- A tar has to end with two blocks of zeros. Zeros between the members of a gzip, and padding in a tar that isn't zeros, are damage. So is an entry's name of over 1 MiB, since names are held in memory.
+- A set-group-ID folder in an archive is harmless. A tar entry of an unknown type counts as a special file. A zip entry named `-` with a pipe's mode doesn't, since that's how zip records its standard input.
+- Every name that an archive gives an entry has to be safe. In a zip, a backslash counts as a slash, and a path such as `C:/a` is absolute.
+- Only decompressed bytes count toward `max_unpacked_bytes`, so a tar's entries and a zip's stored ones add nothing. Past that limit, and at a ninth level, the bytes in hand are still searched as they are.
+- `max_unpacked_bytes` is judged by its value, so `1e9` is valid, and `"1000"` and `null` aren't.
