@@ -5,7 +5,12 @@ import system
 import ./markers { Marker, Markers }
 import ./modes { Permissions }
 
-pub data Policy { markers: Markers, rules: List<Rule>, folder_mode: Permissions }
+pub data Policy {
+  markers: Markers,
+  rules: List<Rule>,
+  folder_mode: Permissions,
+  max_unpacked_bytes: Size,
+}
 
 // `written` is the pattern as the policy spells it.
 pub data Rule { pattern: glob.Pattern, written: Text, mode: Permissions }
@@ -37,6 +42,7 @@ data PolicyFile is Json {
   markers: List<Marker>,
   release: List<WrittenRule>,
   folder_mode: Text = "0700",
+  max_unpacked_bytes: json.RawJson?,
 }
 
 data WrittenRule { pattern: Text, mode: Text }
@@ -60,7 +66,19 @@ pub fn Policy.parse(text: [u8]) -> Policy {
   }
 
   markers = Markers.new(file.markers) else fail InvalidPolicy { why: "the markers are too large" }
-  Policy { markers, rules, folder_mode }
+  max_unpacked_bytes = parse_limit(file.max_unpacked_bytes?.text() else "10000000000")
+    else fail InvalidPolicy { why: "max_unpacked_bytes has to be a positive whole number" }
+
+  Policy { markers, rules, folder_mode, max_unpacked_bytes }
+}
+
+// No run could unpack as much as the largest Size, so that stands for any number above it.
+fn parse_limit(written: Str) -> Size? {
+  number = try json.Number.of(written)
+  if number.compare(json.Number.from_int(system.no_limit)) == 1 { return system.no_limit }
+
+  whole = try (number.int() else number.float()?.to_int())
+  if whole > 0 and number.compare(json.Number.from_int(whole)) == 0 { Size.of(whole) } else { none }
 }
 
 fn parse_pattern(pattern: Str) -> glob.Pattern {

@@ -49,3 +49,19 @@ test "a mistake in the policy is refused, with its place" {
     )
   ) fails InvalidPolicy { .. }
 }
+
+fn with_limit(limit: Str) -> Text {
+  `{"markers": [], "release": [], "max_unpacked_bytes": ` + limit + " }"
+}
+
+test "max_unpacked_bytes is a positive whole number, and is 10 GB by default" {
+  expect with_rules("").max_unpacked_bytes == 10_000_000_000
+  expect Policy.parse(with_limit("1")).max_unpacked_bytes == 1
+  expect Policy.parse(with_limit(each("1000", "1e3", "1000.0"))).max_unpacked_bytes == 1000
+  expect Policy.parse(with_limit("9".repeat(30))).max_unpacked_bytes == system.no_limit
+}
+
+test "any other max_unpacked_bytes is refused by name" {
+  limit = each("0", "-1", "-1e30", "1.5", "1.00000000000000000001", `"1000"`, "null", "true", "[1]")
+  expect complaint(with_limit(limit)) == "max_unpacked_bytes has to be a positive whole number"
+}
