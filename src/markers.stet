@@ -92,3 +92,10 @@ pub fn Scan.add(edit self, piece: [u8]) {
 pub fn Scan.found(self) -> List<Marker> {
   @positions.keys().sorted().map(position => copy @markers.all[position])
 }
+
+// Returns the markers that have ended since this was last called.
+pub fn Scan.take_found(edit self) -> List<Marker> {
+  found = @found()
+  @positions.clear()
+  found
+}

@@ -1,0 +1,175 @@
+// Reads a packed file from front to back, at all its levels at once. It holds just a piece of each
+// level, and writes nothing.
+//
+// Each byte is searched for markers as it's skipped, and a level is closed by skipping all the rest
+// of it. So no format's code can pass over a marker, whatever it makes of the bytes.
+import crc
+import io
+import streams
+import ./findings { Fault, FaultKind, Findings }
+import ./gzip
+import ./inflate { Inflater }
+import ./markers { Marker, Markers, Scan }
+
+const piece_size = 64 * 1024
+
+// The bytes ended before a field did, or broke their format's rules.
+pub data Damaged {}
+
+// The CRC-32 and the size of some unpacked bytes.
+pub data Totals { crc: u32 = 0, size: Size = 0 }
+
+fn Totals.add(edit self, piece: [u8]) {
+  @crc = crc.crc32(@crc, piece)
+  @size += piece.size
+}
+
+type Decoder { inflater: Inflater = Inflater.new(), totals: Totals = Totals {} }
+
+// The file's own bytes, or those that a decoder makes of the stream below.
+type Stream {
+  scan: Scan,
+  decoder: Decoder? = none,
+  buffer: streams.Buffer = streams.Buffer.new(),
+  has_ended: Bool = false,
+}
+
+pub type Reader {
+  file: read io.File,
+  file_size: Size,
+  markers: read Markers,
+  max_unpacked: Size,
+  unpacked: Size = 0,
+  // The file's own stream is first. The methods read the last.
+  streams: List<Stream>,
+  found: Set<Marker> = Set(),
+  pub readonly fault: Fault? = none,
+}
+
+pub fn Reader.new(file: io.File, markers: Markers, max_unpacked: Size) -> Reader {
+  Reader {
+    file,
+    file_size: file.size(),
+    markers,
+    max_unpacked,
+    streams: [Stream { scan: markers.start_scan() }],
+  }
+}
+
+pub fn Reader.finish(take self) -> Findings {
+  @skip_rest()
+  Findings { markers: @markers.all.filter(marker => @found.has(marker)), fault: @fault }
+}
+
+// Only the first fault is kept.
+pub fn Reader.note(edit self, kind: FaultKind) {
+  claim @fault is not none
+
+  if @fault is none { @fault = Fault { kind } }
+}
+
+fn Reader.top(self) -> edit Stream { @streams[@streams.size - 1] }
+
+// The bytes that have been fetched, but not yet skipped.
+pub fn Reader.buffered(self) -> [u8] { @top().buffer.buffered() }
+
+pub fn Reader.skip(edit self, count: Size) {
+  edit stream = @streams[@streams.size - 1]
+  stream.scan.add(stream.buffer.read(count))
+  @found.extend(stream.scan.take_found())
+}
+
+// Returns the next `count` bytes, or fewer at the end.
+pub fn Reader.peek(edit self, count: Size) -> List<u8> {
+  while @buffered().size < count and @fetch() {}
+  copy @buffered().first_items(count)
+}
+
+pub fn Reader.is_at_end(edit self) -> Bool { @buffered().is_empty() and not @fetch() }
+
+pub fn Reader.read(edit self, count: Size) -> List<u8> {
+  bytes = @peek(count)
+  @skip(bytes.size)
+  if bytes.size < count { fail Damaged {} }
+  bytes
+}
+
+// Skips as much of each piece as `measure` says, until that isn't all of one. Returns the total.
+pub fn Reader.skip_while(edit self, measure: fn([u8]) -> Size) -> Size {
+  var total = 0
+  while not @is_at_end() {
+    count = measure(@buffered())
+    @skip(count)
+    total += count
+    if not @buffered().is_empty() { break }
+  }
+
+  total
+}
+
+pub fn Reader.skip_zeros(edit self) -> Size { @skip_while(piece => piece.skip(0, "\0")) }
+
+fn Reader.skip_rest(edit self) { _ = @skip_while(piece => piece.size) }
+
+// Goes on to read what the next bytes decompress to.
+pub fn Reader.open_compressed(edit self) {
+  @streams.push(Stream { scan: @markers.start_scan(), decoder: Decoder {} })
+}
+
+pub fn Reader.close_compressed(edit self) {
+  @skip_rest()
+  _ = @streams.pop()
+}
+
+// Adds to the buffered bytes, or returns false at their end.
+fn Reader.fetch(edit self) -> Bool {
+  if @top().has_ended { return false }
+
+  // While the stream is off the list, the methods read the one that it's made from.
+  var stream = @streams.pop() else panic("the file's stream is never closed")
+  has_more = if edit stream.decoder is some(decoder) {
+    @decompress(edit decoder, edit stream.buffer)
+  } else {
+    @read_file(edit stream.buffer)
+  }
+
+  stream.has_ended = not has_more
+  @streams.push(stream)
+  has_more
+}
+
+fn Reader.read_file(self, edit buffer: streams.Buffer) -> Bool {
+  at = buffer.end_position()
+  piece = @file.read_exact(at, min(piece_size, @file_size - at)) else fail @file.error(:busy)
+  buffer.push(piece)
+  not piece.is_empty()
+}
+
+// A fault is only noted once the bytes that came before it have been handed on.
+fn Reader.decompress(edit self, edit decoder: Decoder, edit buffer: streams.Buffer) -> Bool {
+  while @unpacked <= @max_unpacked {
+    status = decoder.inflater.status
+    if status is :invalid or (status is :starved and not @fetch()) {
+      @note(:damaged)
+      return false
+    }
+
+    if status is :finished {
+      if not gzip.go_to_next_member(edit self, decoder.totals) { return false }
+      decoder = Decoder {}
+    }
+
+    // A level that read far ahead would use up the limit before those inside it had their turn.
+    allowed = max(@max_unpacked - @unpacked, 0)
+    @skip(decoder.inflater.run(@buffered(), (allowed / 16).clamp(1, piece_size)))
+    @unpacked += decoder.inflater.output().size
+
+    piece = decoder.inflater.output().first_items(allowed)
+    decoder.totals.add(piece)
+    buffer.push(piece)
+    if not piece.is_empty() { return true }
+  }
+
+  @note(:too_large(@max_unpacked))
+  false
+}
