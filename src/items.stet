@@ -1,6 +1,7 @@
 // What was found in the converter's working folder.
 import system
 import unix
+import ./findings { Fault }
 import ./markers { Marker }
 import ./modes { Mode }
 
@@ -10,8 +11,9 @@ pub data Item {
   names: List<Text>,
   kind: Kind,
   mode: Mode = 0o600,
-  // The markers in a file's contents, or in a link's target.
+  // The markers in a file's contents at any level of packing, or in a link's target.
   markers: List<Marker> = [],
+  fault: Fault? = none,
   // It has more hard links than names. Such a file isn't opened, so its markers aren't known.
   is_linked_outside: Bool = false,
   has_writer: Bool = false,

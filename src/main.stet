@@ -116,7 +116,7 @@ fn prepare(input: Path, into: Path, policy: Policy) -> (RunFolder, List<Item>) {
 
     folder = RunFolder.create(made)
     inputs.copy_input(input, folder.work().subfolder("in"))
-    given = survey(folder.work(), policy.markers)
+    given = survey(folder.work(), policy)
     (folder, given)
   } catch e {
     made.remove()
@@ -168,7 +168,7 @@ fn convert_and_release(
   folder.check_no_strays()
   folder.check_untouched()
   work_mode = folder.work_mode()
-  found = survey(folder.work(), policy.markers)
+  found = survey(folder.work(), policy)
   rulings = rules.decide(policy, found)
 
   var report = Report.new(rulings, given)

@@ -3,6 +3,7 @@ import exec { Script }
 import file_details
 import server/scenarios { CommandResult, main_host, start_command }
 import ./modes { Mode }
+import ./packing { gzipped, zeros }
 import ./tree_model { Entry, LeftMode, Place, Rules, Tree }
 
 with scenarios
@@ -248,6 +249,49 @@ test "a marker in small letters is noticed in the input, and in Latin-1 in the l
       "1 released, 0 repaired, 0 withheld",
     ]
     expect result.exit_code == 0
+  })
+}
+
+test "compressed files are searched wherever they are, and so is a compressed input" {
+  on_machine(() => {
+    scenarios.write_file("scan.dcm", gzipped("DOE") + each(zeros(1), [1]))
+    result = run_only(0, work => {
+      work.save("out/a.png", gzipped("pixels"), mode: 0o600)
+      work.save("out/b.png", gzipped("D") + gzipped("OE"), mode: 0o600)
+      work.save("tmp/doe", gzipped("DOE")[..14], mode: 0o600)
+      file_details.make_hard_link_in(work, "out/b.png", "out/c.png")
+      io.open_to_write("run/private/converter.log").add(gzipped("DOE"))
+    })
+
+    expect result.stdout.lines() == [
+      `released file   0600 "out/a.png": it's listed and has no marker, so it gets the policy's mode 0640`,
+      `withheld file   0600 "out/b.png": it contains the marker "DOE"`,
+      `withheld file   0600 "out/c.png" (hard link to "out/b.png"): it contains the marker "DOE"`,
+      `withheld file   0600 "tmp/doe": it contains the marker "DOE"; it's damaged; its path has the marker "DOE"; it isn't in out/`,
+      "1 released, 0 repaired, 3 withheld",
+    ]
+    expect scenarios.read_file_bytes("run/released/a.png") == gzipped("pixels")
+  })
+}
+
+test "a disk that fails while a file is unpacked stops the release, and isn't taken for damage" {
+  on_machine(() => {
+    calls = each(0..=most_calls)
+    result = run_only(0, work => {
+      work.save("out/a.png", gzipped("pixels"), mode: 0o600)
+      work.save("out/b.png", gzipped("DOE"), mode: 0o600)
+      main_host().edit_disk(disk => { disk.failing_calls = [calls] })
+    })
+
+    has_failed = main_host().edit_disk(disk => replace(edit disk.failing_calls, []).is_empty())
+    if calls == most_calls { expect not has_failed and result.exit_code == 1 }
+    expect mode_of("run/released/b.png") is none
+    if result.exit_code != 4 {
+      expect result.stdout.lines()[1..] == [
+        `withheld file   0600 "out/b.png": it contains the marker "DOE"`,
+        "1 released, 0 repaired, 1 withheld",
+      ]
+    }
   })
 }
 

@@ -4,13 +4,14 @@
 // hard links or open descriptors.
 import file_details
 import io
+import ./findings { Findings }
 import ./items { Item, Stamp, result_path }
-import ./markers { Markers }
 import ./modes { Permissions }
 import ./policy { Policy }
 import ./rules { Decision, Ruling, is_file_at }
 import ./run_folder { RunFolder }
 import ./survey { read_contents }
+import ./unpack
 
 // The last step failed in a way that may have left the whole release in place, though not durably.
 pub data Unconfirmed { cause: io.Error }
@@ -56,7 +57,7 @@ fn fill_stage(stage: io.Folder, work: io.Folder, policy: Policy, rulings: [Rulin
   folders =
     rulings.flat_map(ruling => ruling.decisions.filter(decision => decision.verdict is :folder(_)))
   for folder in folders { stage_folder(stage, path_of(folder)) }
-  for ruling in rulings { stage_names(stage, work, policy.markers, ruling) }
+  for ruling in rulings { stage_names(stage, work, policy, ruling) }
 
   // Modes come last, since they clear the set-group-ID bit that hands down a team folder's group.
   for folder in folders { set_folder_mode(stage, path_of(folder), policy.folder_mode) }
@@ -77,7 +78,7 @@ spec fn approves_file(ruling: Ruling, path: Str) -> Bool {
 }
 
 // A file is copied under its first released name, and its other names are hard links to that copy.
-fn stage_names(stage: io.Folder, work: io.Folder, markers: Markers, ruling: Ruling) {
+fn stage_names(stage: io.Folder, work: io.Folder, policy: Policy, ruling: Ruling) {
   claim before io.Folder.open(_, name) {
     any decision in ruling.decisions { decision.name == name and decision.verdict is :file(_) }
   }
@@ -114,7 +115,7 @@ fn stage_names(stage: io.Folder, work: io.Folder, markers: Markers, ruling: Ruli
         file_details.make_hard_link_in(stage, first, path_of(decision))
       } else {
         duplicate = stage.create_new(path_of(decision), replacing: none, mode: 0o600)
-        copy_checked(work.open(decision.name), ruling.item, markers, duplicate)
+        copy_checked(work.open(decision.name), ruling.item, policy, duplicate)
         file_details.set_metadata(duplicate, mode: mode)
         duplicate.close()
         first_path = path_of(decision)
@@ -124,17 +125,24 @@ fn stage_names(stage: io.Folder, work: io.Folder, markers: Markers, ruling: Ruli
 }
 
 // A writer that wasn't observed could have changed the file since the survey, and hidden that from
-// its stamp. So the very bytes that are copied are scanned again.
-fn copy_checked(original: io.File, item: Item, markers: Markers, duplicate: io.File) {
+// its stamp. So the very bytes that are copied are scanned again, at every level.
+fn copy_checked(original: io.File, item: Item, policy: Policy, duplicate: io.File) {
   claim if succeeds {
     last read_contents returned scanned
       and scanned.markers.is_empty()
       and item.checksum == scanned.checksum
+      and if scanned.is_packed {
+        last unpack.search returned inside and inside.markers.is_empty() and inside.fault is none
+      }
   }
 
   check_unchanged(original, item)
-  copied = read_contents(original, markers, piece => duplicate.add(piece))
+  copied = read_contents(original, policy.markers, piece => duplicate.add(piece))
   if not copied.markers.is_empty() or item.checksum != copied.checksum {
+    fail original.error(:changed)
+  }
+
+  if copied.is_packed and unpack.search(duplicate, policy) != Findings {} {
     fail original.error(:changed)
   }
 

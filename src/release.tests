@@ -1,5 +1,6 @@
 import system { FakeDisk }
 import unix
+import ./packing { gzipped }
 import ./run_folder { NewFolder }
 import ./survey
 
@@ -26,7 +27,7 @@ fn checked_run() -> Checked {
   file_details.make_symlink_below(work, "out/d.png", "c.png")
 
   policy = Policy.parse(policy_text)
-  rulings = rules.decide(policy, survey.survey(work, policy.markers))
+  rulings = rules.decide(policy, survey.survey(work, policy))
   Checked { run, policy, rulings }
 }
 
@@ -70,6 +71,19 @@ test "a marker or other bytes that are slipped in, keeping the size and time, st
   file_details.set_times(path, before.modified, before.accessed)
   expect checked.publish() fails io.Error { reason: :changed, .. }
   expect released() is none
+}
+
+test "a packed copy is searched again, in case a change has kept the checksum too" {
+  work = io.Folder.open_or_create("work")
+  work.save("a", each(gzipped("DOE"), gzipped("x") + [1]))
+  policy = Policy.parse(policy_text)
+  item = Item { ..survey.survey(work, policy)[0], markers: [], fault: none }
+  expect copy_checked(
+    work.open("a"),
+    item,
+    policy,
+    work.create_new("b", replacing: none),
+  ) fails io.Error { reason: :changed, .. }
 }
 
 test "a stage or a release that someone else made is refused" {

@@ -1,5 +1,6 @@
 // Explains every decision, with a line for each name.
 import json { quote }
+import ./findings { FaultKind }
 import ./items { Item, Kind }
 import ./modes { octal }
 import ./rules { Decision, Reason, Ruling }
@@ -111,6 +112,7 @@ fn explain_release(why: Str, found: u16, allowed: u16) -> (Outcome, Text) {
 fn explain(reason: Reason) -> Text {
   match reason {
     :marker_in_contents(marker) => "it contains the marker {quote(marker)}"
+    :fault(fault) => explain_fault(fault.kind)
     :marker_in_name(marker) => "its path has the marker {quote(marker)}"
     :linked_outside => "it has a hard link outside the working folder, so it wasn't opened"
     :still_open => "another process still has it open for writing"
@@ -123,6 +125,17 @@ fn explain(reason: Reason) -> Text {
     :target_not_released => "it doesn't lead straight to a released file"
     :target_too_broad(mode) => "its target's mode {octal(mode)} is broader than its own rules allow"
     :holds_nothing_released => "nothing in it is released"
+  }
+}
+
+fn explain_fault(kind: FaultKind) -> Text {
+  match kind {
+    :damaged => "it's damaged"
+    :encrypted => "it's encrypted"
+    :unsupported_compression => "it uses unsupported compression"
+    :unsafe_to_unpack => "it's unsafe to unpack"
+    :nested_too_deeply => "it's nested too deeply"
+    :too_large(limit) => "it unpacks to more than {limit} bytes"
   }
 }
 

@@ -1,4 +1,5 @@
 // Decides what's released, and with which permissions. Nothing here touches the disk.
+import ./findings { Fault }
 import ./items { Item, Special, result_path }
 import ./links { Route }
 import ./markers { Marker }
@@ -14,6 +15,7 @@ pub type Verdict = withheld(List<Reason>) | file(Permissions) | link(Route) | fo
 
 pub type Reason =
   | marker_in_contents(Marker)
+  | fault(Fault)
   | marker_in_name(Marker)
   | linked_outside
   | still_open
@@ -32,6 +34,7 @@ spec fn is_safe(policy: Policy, item: Item, decision: Decision) -> Bool {
   if decision.verdict is :withheld(reasons) { return not reasons.is_empty() }
   path = result_path(decision.name) else return false
   item.markers.is_empty()
+    and item.fault is none
     and policy.markers.found_in_name(decision.name).is_empty()
     and not item.is_linked_outside
     and not item.has_writer
@@ -72,6 +75,7 @@ spec fn is_clean_result(policy: Policy, item: Item, name: Str) -> Bool {
   item.kind is :file
     and (item.mode & 0o6000) == 0
     and item.markers.is_empty()
+    and item.fault is none
     and not item.is_linked_outside
     and not item.has_writer
     and is_listed(policy, path)
@@ -93,12 +97,14 @@ spec fn is_allowed(policy: Policy, name: Str, mode: Permissions) -> Bool {
 fn objections(policy: Policy, item: Item, name: Str) -> List<Reason> {
   claim result.is_empty()
     == (item.markers.is_empty()
+      and item.fault is none
       and policy.markers.found_in_name(name).is_empty()
       and not item.is_linked_outside
       and not item.has_writer
       and result_path(name) is not none)
 
   var reasons = item.markers.map(marker => Reason.marker_in_contents(marker))
+  if item.fault is some(fault) { reasons.push(:fault(fault)) }
   reasons += policy.markers.found_in_name(name).map(marker => Reason.marker_in_name(marker))
   if item.is_linked_outside { reasons.push(:linked_outside) }
   if item.has_writer { reasons.push(:still_open) }
@@ -268,6 +274,15 @@ pub proof fn no_marker_leaks(policy: Policy, found: [Item]) {
       if ruling.item.markers.size + policy.markers.found_in_name(decision.name).size > 0 {
         decision.verdict is :withheld(_)
       }
+    }
+  }
+}
+
+// Nor does a file get out under any name if some of it may not have been read.
+pub proof fn nothing_unread_leaks(policy: Policy, found: [Item]) {
+  claim every ruling in decide(policy, found) {
+    every decision in ruling.decisions {
+      if ruling.item.fault is not none { decision.verdict is :withheld(_) }
     }
   }
 }

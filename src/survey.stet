@@ -5,16 +5,19 @@ import io
 import system
 import unix { Metadata }
 import xxh { Xxh64 }
+import ./findings { Findings }
 import ./items { Item, Kind, Stamp }
 import ./markers { Marker, Markers }
 import ./modes { Mode }
+import ./policy { Policy }
+import ./unpack
 
 // The names that were found for one inode.
 data Inode { metadata: Metadata, names: List<Text> = [] }
 
-pub fn survey(work: io.Folder, markers: Markers) -> List<Item> {
+pub fn survey(work: io.Folder, policy: Policy) -> List<Item> {
   // All of a file's names have to be counted before it's known to be safe to touch.
-  find_inodes(work).map(inode => examine(work, inode, markers))
+  find_inodes(work).map(inode => examine(work, inode, policy))
 }
 
 fn find_inodes(work: io.Folder) -> List<Inode> {
@@ -42,10 +45,21 @@ fn restore_access(work: io.Folder, name: Str, metadata: Metadata, owner_bits: In
   if mode != metadata.mode { file_details.set_metadata(work, name, mode: mode) }
 }
 
-fn examine(work: io.Folder, inode: Inode, markers: Markers) -> Item {
+fn examine(work: io.Folder, inode: Inode, policy: Policy) -> Item {
   // A file that also has a name outside is marked, and is neither read nor changed.
   claim if inode.is_linked_outside() { io.Folder.open never called and restore_access never called }
   claim if succeeds { result.is_linked_outside == inode.is_linked_outside() }
+
+  // A packed file is searched, and nothing that the search finds is dropped.
+  claim if succeeds {
+    after read_contents returned Contents { is_packed: true, .. } { unpack.search returned _ }
+  }
+
+  claim if succeeds and unpack.search called {
+    last unpack.search returned inside
+      and result.fault == inside.fault
+      and every marker in inside.markers { result.markers.has(marker) }
+  }
 
   name = inode.names[0]
   var item = Item {
@@ -56,14 +70,22 @@ fn examine(work: io.Folder, inode: Inode, markers: Markers) -> Item {
     stamp: Stamp.of(inode.metadata),
   }
 
-  if item.kind is :link(target) { item.markers = markers.found_in_name(target) }
+  if item.kind is :link(target) { item.markers = policy.markers.found_in_name(target) }
   if item.kind is :file and not item.is_linked_outside {
     restore_access(work, name, inode.metadata, 0o400)
 
     // Not every disk can tell. Either way, a later write can't reach the copy that's released.
     item.has_writer = work.is_open_for_writing(name) is some(true)
-    contents = read_contents(work.open(name), markers, _ => {})
-    item.markers = contents.markers
+    file = work.open(name)
+    contents = read_contents(file, policy.markers, _ => {})
+    findings = if contents.is_packed {
+      unpack.search(file, policy)
+    } else {
+      Findings { markers: contents.markers }
+    }
+
+    item.markers = Set.of(findings.markers).keys()
+    item.fault = findings.fault
     item.checksum = contents.checksum
   }
 
@@ -89,20 +111,21 @@ fn kind_of(work: io.Folder, name: Str, metadata: Metadata) -> Kind {
   }
 }
 
-pub data Contents { markers: List<Marker>, checksum: u64 }
+pub data Contents { markers: List<Marker>, checksum: u64, is_packed: Bool }
 
-// Reads a whole file, and passes each piece on to `forward`.
+// Reads a whole file without unpacking it, and passes each piece on to `forward`.
 pub fn read_contents(
   file: io.File,
   markers: Markers,
   forward: fn([u8]) fails io.Error,
 ) -> Contents {
-  var scan = markers.start_scan(), hash = Xxh64.new()
+  var scan = markers.start_scan(), hash = Xxh64.new(), head = List<u8>()
   file.read_with(piece => {
+    head.extend(piece.first_items(unpack.head_size - head.size))
     scan.add(piece)
     hash.add(piece)
     forward(piece)
   })
 
-  Contents { markers: scan.found(), checksum: hash.digest() }
+  Contents { markers: scan.found(), checksum: hash.digest(), is_packed: unpack.is_packed(head) }
 }

@@ -1,9 +1,10 @@
 import system { FakeDisk }
+import ./packing
 
 with Fs, Disk, FileInfo, FileControl = FakeDisk.new()
 
 fn surveyed(work: io.Folder, name: Str) -> Item {
-  found = survey(work, Markers.new(["DOE"]) else panic("it's small"))
+  found = survey(work, Policy.parse(`{"markers": ["DOE"], "release": []}`))
   found.first_where(item => item.names.has(name)) else panic("it wasn't found")
 }
 
@@ -73,4 +74,11 @@ test "a named pipe and a file that's still being written are noticed" {
   expect surveyed(work, "a").has_writer
   writer.close()
   expect not surveyed(work, "a").has_writer
+}
+
+test "a marker that the policy lists twice is given once" {
+  work = io.Folder.open_or_create("work")
+  work.save("a", each(copy "DOE".bytes, packing.gzipped("DOE")))
+  expect survey(work, Policy.parse(`{"markers": ["DOE", "DOE"], "release": []}`))[0].markers
+    == ["DOE"]
 }

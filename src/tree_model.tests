@@ -2,6 +2,8 @@
 // written from README.md and NOTES.md, and shares no code with the program.
 import file_details
 import io
+import system
+import ./packing { gzipped }
 
 // There are few of each, so that entries often meet.
 pub table Place | path: Str {
@@ -32,6 +34,24 @@ pub table Filling | text: Str   | is_marked: Bool {
   marked_in_utf16 | "D\0O\0E\0" | true
 }
 
+// How a file holds its filling.
+pub table Packing | fault: Str {
+  gzip            | ""
+  gzip_twice      | ""
+  gzip_with_more  | "it's damaged"
+  like_bzip2      | "it uses unsupported compression"
+}
+
+fn pack(filling: Filling, packing: Packing?) -> List<u8> {
+  kind = packing else return copy filling.text.bytes
+  match kind {
+    :gzip => gzipped(filling.text)
+    :gzip_twice => gzipped(gzipped(filling.text))
+    :gzip_with_more => concat([gzipped(filling.text), "more"])
+    :like_bzip2 => concat(["BZh9", filling.text])
+  }
+}
+
 pub table LeftMode | bits: Int {
   strict           | 0o600
   readable         | 0o644
@@ -58,6 +78,7 @@ pub type Spelling = plain | dotted | roundabout | from_above | absolute
 pub type Thing =
   | file(Filling)
   | file_with_mode(Filling, LeftMode)
+  | packed_file(Filling, Packing)
   | hard_link(u8)
   | link(u8)
   | spelled_link(u8, Spelling)
@@ -103,7 +124,7 @@ pub fn Rules.modes_for(self, name: Str) -> List<Int> {
   modes
 }
 
-type Body = file(Filling) | outside_file | link(target: Text) | pipe | folder
+type Body = file(Filling, Packing?) | outside_file | link(target: Text) | pipe | folder
 
 // Hard links have the same `first_name`.
 data Node { first_name: Text, body: Body, mode: Int }
@@ -117,7 +138,7 @@ const input = "in/scan.dcm"
 pub fn Tree.new(take rules: Rules, entries: [Entry], folder_modes: [(Place, LeftMode)]) -> Tree {
   var tree = Tree { rules, nodes: Map() }
   for name in given_folders { tree.add(name, :folder, 0o700) }
-  tree.add(input, :file(:marked), 0o600)
+  tree.add(input, :file(:marked, none), 0o600)
   for entry in entries { tree.add_entry(entry) }
   for (place, mode) in folder_modes {
     tree.add_folders(place.path)
@@ -148,8 +169,9 @@ fn Tree.add_entry(edit self, entry: Entry) {
   if @nodes.has(name) { return }
   @add_folders(folder)
   match entry.thing {
-    :file(filling) => @add(name, :file(filling), 0o600)
-    :file_with_mode(filling, mode) => @add(name, :file(filling), mode.bits)
+    :file(filling) => @add(name, :file(filling, none), 0o600)
+    :file_with_mode(filling, mode) => @add(name, :file(filling, none), mode.bits)
+    :packed_file(filling, packing) => @add(name, :file(filling, packing), 0o600)
     :hard_link(choice) => @nodes[name] = @nodes[@pick(choice)]
     :link(choice) => @add(name, :link(spell(folder, @pick(choice), :plain)), 0o777)
     :spelled_link(choice, spelling) =>
@@ -191,7 +213,7 @@ pub fn Tree.plant(self, work: io.Folder) {
 
     match node.body {
       :folder => work.make_folders(name)
-      :file(filling) => work.save(name, filling.text)
+      :file(filling, packing) => work.save(name, pack(filling, packing))
       :pipe => work.with_parent(name, (parent, last) => {
         expect FileControl.make_pipe_in(parent.handle, last, 0o600) is :done
       })
@@ -245,11 +267,12 @@ fn land(name: Str, target: Str) -> Landing {
 fn Tree.faults(self, name: Str) -> List<Text> {
   node = @nodes[name]
   var faults = List<Text>()
-  if (node.body is :file(filling) and filling.is_marked)
+  if (node.body is :file(filling, _) and filling.is_marked)
       or (node.body is :link(target) and target.lower_ascii().contains("doe")) {
     faults.push(`it contains the marker "DOE"`)
   }
 
+  if node.body is :file(_, some(packing)) and packing.fault != "" { faults.push(packing.fault) }
   if name.lower_ascii().contains("doe") { faults.push(`its path has the marker "DOE"`) }
   if node.body is :outside_file {
     faults.push("it has a hard link outside the working folder, so it wasn't opened")
@@ -261,7 +284,7 @@ fn Tree.faults(self, name: Str) -> List<Text> {
   }
 
   match node.body {
-    :file(_) | :outside_file => if (node.mode & 0o6000) != 0 {
+    :file(_, _) | :outside_file => if (node.mode & 0o6000) != 0 {
       faults.push("it's set-user-ID or set-group-ID")
     }
     :pipe => faults.push("a pipe is never released")
@@ -272,7 +295,7 @@ fn Tree.faults(self, name: Str) -> List<Text> {
     :link(text) => match land(name, text) {
       :outside => faults.push("it leads outside out/")
       :unknown => faults.push("its target has .. after a name, so it may lead outside out/")
-      :at(other) => if not (@nodes.get(other)?.body is some(:file(_)) and @is_released(other)) {
+      :at(other) => if not (@nodes.get(other)?.body is some(:file(_, _)) and @is_released(other)) {
         faults.push("it doesn't lead straight to a released file")
       } else {
         reached = @released_mode(@nodes[other])
@@ -308,9 +331,9 @@ pub fn Tree.expected_release(self) -> Map<Text, Text> {
     mode = octal(@released_mode(node))
     release[name] = match node.body {
       :folder => "folder {mode}"
-      :file(filling) => {
+      :file(filling, packing) => {
         links = @names_of(node).count(other => @is_released(other))
-        "file {mode} with {links} names: {filling.text}"
+        "file {mode} with {links} names: {system.decode_file_name(pack(filling, packing))}"
       }
       :link(target) if land(name, target) is :at(other) => "link to {other}"
       else => panic("it has a fault")
@@ -329,7 +352,7 @@ pub fn read_release() -> Map<Text, Text> {
     found = file_details.metadata_in(top, entry.name) else panic("it was listed")
     release["out/{entry.name}"] = match found.kind {
       :folder => "folder {octal(found.mode)}"
-      :file => "file {octal(found.mode)} with {found.links} names: {top.read_text(entry.name)}"
+      :file => "file {octal(found.mode)} with {found.links} names: {system.decode_file_name(top.read(entry.name))}"
       :link => "link to out/{file_details.resolve_inside_text("run/released", entry.name, :follow)}"
       else => "something else"
     }
@@ -383,7 +406,7 @@ fn Tree.expected_warnings(self) -> List<Text> {
 
 fn kind_word(body: Body) -> Str {
   match body {
-    :file(_) | :outside_file => "file"
+    :file(_, _) | :outside_file => "file"
     :link(_) => "link"
     :pipe => "pipe"
     :folder => "folder"

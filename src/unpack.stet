@@ -12,6 +12,8 @@ pub const head_size = 512
 
 type Format = gzip | unsupported
 
+pub fn is_packed(head: [u8]) -> Bool { format_of(head) is not none }
+
 fn format_of(head: [u8]) -> Format? {
   if head.starts_with(gzip.signature) { return :gzip }
   if is_unsupported(head) { :unsupported } else { none }
