@@ -9,6 +9,14 @@ pub type FaultKind =
   | nested_too_deeply
   | too_large(limit: Size)
 
-pub data Fault { kind: FaultKind }
+// An entry, here and below, is one of the outermost archive.
+pub data Fault { kind: FaultKind, entry: Text? = none }
 
-pub data Findings { markers: List<Marker> = [], fault: Fault? = none }
+// The first entry that has this marker.
+pub data MarkedEntry { marker: Marker, name: Text }
+
+pub data Findings {
+  markers: List<Marker> = [],
+  marked_entries: List<MarkedEntry> = [],
+  fault: Fault? = none,
+}

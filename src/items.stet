@@ -1,7 +1,7 @@
 // What was found in the converter's working folder.
 import system
 import unix
-import ./findings { Fault }
+import ./findings { Fault, MarkedEntry }
 import ./markers { Marker }
 import ./modes { Mode }
 
@@ -13,6 +13,7 @@ pub data Item {
   mode: Mode = 0o600,
   // The markers in a file's contents at any level of packing, or in a link's target.
   markers: List<Marker> = [],
+  marked_entries: List<MarkedEntry> = [],
   fault: Fault? = none,
   // It has more hard links than names. Such a file isn't opened, so its markers aren't known.
   is_linked_outside: Bool = false,

@@ -6,7 +6,8 @@
 import crc
 import io
 import streams
-import ./findings { Fault, FaultKind, Findings }
+import system
+import ./findings { Fault, FaultKind, Findings, MarkedEntry }
 import ./gzip
 import ./inflate { Inflater }
 import ./markers { Marker, Markers, Scan }
@@ -32,7 +33,15 @@ type Stream {
   decoder: Decoder? = none,
   buffer: streams.Buffer = streams.Buffer.new(),
   has_ended: Bool = false,
+  // Each of these lies within the one before it. The methods read only the last.
+  parts: List<Part> = [],
 }
+
+// A stretch of a stream, such as an entry's data. It has been fetched as far as `reach`.
+type Part { reach: Int, end: Int }
+
+// An entry of the outermost archive, which is in the stream at position `depth` of the list.
+type Entry { depth: Size, name: Text? = none, markers: Set<Marker> = Set() }
 
 pub type Reader {
   file: read io.File,
@@ -42,7 +51,10 @@ pub type Reader {
   unpacked: Size = 0,
   // The file's own stream is first. The methods read the last.
   streams: List<Stream>,
+  entry: Entry? = none,
+  open_entries: Size = 0,
   found: Set<Marker> = Set(),
+  first_entry_with: Map<Marker, Text> = Map(),
   pub readonly fault: Fault? = none,
 }
 
@@ -58,25 +70,66 @@ pub fn Reader.new(file: io.File, markers: Markers, max_unpacked: Size) -> Reader
 
 pub fn Reader.finish(take self) -> Findings {
   @skip_rest()
-  Findings { markers: @markers.all.filter(marker => @found.has(marker)), fault: @fault }
+  markers = @markers.all.filter(marker => @found.has(marker))
+  marked_entries =
+    markers.filter_map(marker => MarkedEntry { marker, name: try @first_entry_with.get(marker) })
+  Findings { markers, marked_entries, fault: @fault }
 }
 
 // Only the first fault is kept.
 pub fn Reader.note(edit self, kind: FaultKind) {
   claim @fault is not none
 
-  if @fault is none { @fault = Fault { kind } }
+  if @fault is not none { return }
+  has_entry = @is_in_entry() and kind is not :too_large(_)
+  @fault = Fault { kind, entry: if has_entry { @entry?.name } else { none } }
+}
+
+fn Reader.note_markers(edit self, markers: [Marker]) {
+  @found.extend(markers)
+  if @is_in_entry() and edit @entry is some(entry) { entry.markers.extend(markers) }
+}
+
+// This is false while a gzip that's around the archive is being read.
+fn Reader.is_in_entry(self) -> Bool { @entry is some(entry) and entry.depth < @streams.size }
+
+// Markers from here to `end_entry` are in this entry, if it gets a name. So are faults, once it
+// has.
+pub fn Reader.begin_entry(edit self) {
+  if @open_entries == 0 { @entry = Entry { depth: @streams.size - 1 } }
+  @open_entries += 1
+}
+
+// The name is searched too, since a tar may hold it in two pieces.
+pub fn Reader.name_entry(edit self, bytes: [u8]) {
+  name = system.decode_file_name(bytes)
+  @note_markers(@markers.found_in_name(name))
+  if @open_entries == 1 and edit @entry is some(entry) { entry.name = name }
+}
+
+pub fn Reader.end_entry(edit self) {
+  @open_entries -= 1
+  if @open_entries == 0 and @entry.take() is some(entry) and entry.name is some(name) {
+    for marker in entry.markers { _ = @first_entry_with.get_or_insert(marker, name) }
+  }
 }
 
 fn Reader.top(self) -> edit Stream { @streams[@streams.size - 1] }
 
 // The bytes that have been fetched, but not yet skipped.
-pub fn Reader.buffered(self) -> [u8] { @top().buffer.buffered() }
+pub fn Reader.buffered(self) -> [u8] {
+  bytes = @top().buffer.buffered()
+  if @top().parts.last() is some(part) { bytes[..part.reach - @position()] } else { bytes }
+}
+
+// How much of the stream has been skipped, counting what came before any part.
+pub fn Reader.position(self) -> Size { @top().buffer.position() }
 
 pub fn Reader.skip(edit self, count: Size) {
   edit stream = @streams[@streams.size - 1]
   stream.scan.add(stream.buffer.read(count))
-  @found.extend(stream.scan.take_found())
+  found = stream.scan.take_found()
+  @note_markers(found)
 }
 
 // Returns the next `count` bytes, or fewer at the end.
@@ -109,7 +162,25 @@ pub fn Reader.skip_while(edit self, measure: fn([u8]) -> Size) -> Size {
 
 pub fn Reader.skip_zeros(edit self) -> Size { @skip_while(piece => piece.skip(0, "\0")) }
 
-fn Reader.skip_rest(edit self) { _ = @skip_while(piece => piece.size) }
+pub fn Reader.skip_rest(edit self) { _ = @skip_while(piece => piece.size) }
+
+pub fn Reader.skip_exactly(edit self, count: Size) {
+  @open_part(count)
+  @skip_rest()
+  if not @close_part() { fail Damaged {} }
+}
+
+// Goes on to read just the next `size` bytes. It's damage if they turn out not to be there.
+pub fn Reader.open_part(edit self, size: Size) {
+  start = @position()
+  @top().parts.push(Part { reach: start, end: start + size })
+}
+
+// Returns whether all of the part was there, and has been skipped.
+pub fn Reader.close_part(edit self) -> Bool {
+  part = @top().parts.pop() else panic("a part is open")
+  part.end == @position()
+}
 
 // Goes on to read what the next bytes decompress to.
 pub fn Reader.open_compressed(edit self) {
@@ -123,6 +194,13 @@ pub fn Reader.close_compressed(edit self) {
 
 // Adds to the buffered bytes, or returns false at their end.
 fn Reader.fetch(edit self) -> Bool {
+  if @top().parts.pop() is some(open) {
+    var part = open
+    has_more = @fetch_part(edit part)
+    @top().parts.push(part)
+    return has_more
+  }
+
   if @top().has_ended { return false }
 
   // While the stream is off the list, the methods read the one that it's made from.
@@ -136,6 +214,23 @@ fn Reader.fetch(edit self) -> Bool {
   stream.has_ended = not has_more
   @streams.push(stream)
   has_more
+}
+
+fn Reader.fetch_part(edit self, edit part: Part) -> Bool {
+  while part.reach < part.end {
+    reach = min(@position() + @buffered().size, part.end)
+    if reach > part.reach {
+      part.reach = reach
+      return true
+    }
+
+    if not @fetch() {
+      @note(:damaged)
+      break
+    }
+  }
+
+  false
 }
 
 fn Reader.read_file(self, edit buffer: streams.Buffer) -> Bool {

@@ -89,7 +89,8 @@ pub fn Report.text_lines(self) -> List<Text> {
 
 fn line_for(item: Item, decision: Decision) -> Line {
   (outcome, why) = match decision.verdict {
-    :withheld(reasons) => (Outcome.withheld, reasons.map(explain).join("; "))
+    :withheld(reasons) =>
+      (Outcome.withheld, reasons.map(reason => explain(reason) + place_of(reason, item)).join("; "))
     :link(route) => (Outcome.released, "it leads to the released file {quote(route.target())}")
     :file(mode) => explain_release("it's listed and has no marker", item.mode, mode)
     :folder(mode) => explain_release("it holds released results", item.mode, mode)
@@ -126,6 +127,18 @@ fn explain(reason: Reason) -> Text {
     :target_too_broad(mode) => "its target's mode {octal(mode)} is broader than its own rules allow"
     :holds_nothing_released => "nothing in it is released"
   }
+}
+
+// Says which entry of an archive to look in, if there's one.
+fn place_of(reason: Reason, item: Item) -> Text {
+  entry: Text? = match reason {
+    :marker_in_contents(marker) =>
+      item.marked_entries.first_where(marked => marked.marker == marker)?.name
+    :fault(fault) => fault.entry
+    else => none
+  }
+
+  if entry is some(name) { " (entry {quote(name)})" } else { "" }
 }
 
 fn explain_fault(kind: FaultKind) -> Text {

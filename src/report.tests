@@ -1,3 +1,4 @@
+import ./findings { Fault, MarkedEntry }
 import ./policy { Policy }
 
 fn report_on(found: [Item], given: [Item] = []) -> Report {
@@ -21,6 +22,22 @@ test "each name has a line with its reasons, in the order of the names" {
     withheld file   0644 "tmp/copy": it contains the marker "DOE"; it isn't in out/
     1 released, 1 repaired, 2 withheld
     `
+}
+
+test "markers come first, then the fault, and each names its entry if it has one" {
+  item = Item {
+    ..file("out/a.tar"),
+    markers: ["DOE", "ROE"],
+    marked_entries: [MarkedEntry { marker: "ROE", name: "a\"\n" }],
+    fault: Fault { kind: :unsafe_to_unpack, entry: "../b" },
+  }
+
+  expect report_on([item]).text_lines()[0].split_text("; ").list() == [
+    `withheld file   0600 "out/a.tar": it contains the marker "DOE"`,
+    `it contains the marker "ROE" (entry "a\"\n")`,
+    `it's unsafe to unpack (entry "../b")`,
+    "no pattern in the policy matches it",
+  ]
 }
 
 test "a name can't pass for another line" {

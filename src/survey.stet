@@ -85,6 +85,7 @@ fn examine(work: io.Folder, inode: Inode, policy: Policy) -> Item {
     }
 
     item.markers = Set.of(findings.markers).keys()
+    item.marked_entries = findings.marked_entries
     item.fault = findings.fault
     item.checksum = contents.checksum
   }

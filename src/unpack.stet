@@ -4,19 +4,24 @@ import ./findings { Findings }
 import ./gzip
 import ./policy { Policy }
 import ./reader { Reader }
+import ./tar
 
 const max_levels = 8
 
 // How many of the first bytes it takes to recognize a format.
-pub const head_size = 512
+pub const head_size = tar.block_size
 
-type Format = gzip | unsupported
+type Format = gzip | tar | unsupported
 
 pub fn is_packed(head: [u8]) -> Bool { format_of(head) is not none }
 
 fn format_of(head: [u8]) -> Format? {
   if head.starts_with(gzip.signature) { return :gzip }
-  if is_unsupported(head) { :unsupported } else { none }
+
+  // A tar starts with a name, which may look like a signature.
+  if tar.is_header(head) { return :tar }
+  if is_unsupported(head) { return :unsupported }
+  if tar.has_mark(head) { :tar } else { none }
 }
 
 table is_unsupported(head: [u8]) -> Bool {
@@ -46,5 +51,14 @@ pub fn search_level(edit reader: Reader, level: Size) {
     :unsupported => reader.note(:unsupported_compression)
     _ if level > max_levels => reader.note(:nested_too_deeply)
     :gzip => gzip.search(edit reader, level)
+    :tar => tar.search(edit reader, level)
   }
 }
+
+// Whether an entry's path is absolute or has a .. step. Most tools end a path at a zero byte.
+pub fn is_unsafe_path(path: [u8]) -> Bool {
+  path.starts_with("/") or path.replace("\0", "/").split('/').any(step => step == "..".bytes)
+}
+
+expect is_unsafe_path(each("/a", "..", "../a", "a/../b", "a/..", "..\0a"))
+expect not is_unsafe_path(each("", "a..b", "./a", "..a/b..", "a//.../"))
