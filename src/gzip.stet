@@ -14,9 +14,9 @@ const reserved = 0xe0
 
 pub fn search(edit reader: Reader, level: Size) {
   skip_header(edit reader) catch Damaged(_) { return reader.note(:damaged) }
-  reader.open_compressed()
+  reader.open_compressed(:gzip_members)
   unpack.search_level(edit reader, level + 1)
-  reader.close_compressed()
+  _ = reader.close_compressed()
 }
 
 // Checks the trailer of a member that had these totals. Returns whether another's data comes next.

@@ -73,6 +73,115 @@ pub fn tar_file(name: Str, contents: [u8]) -> List<u8> { TarHeader { name }.hold
 
 pub fn tarred(entries: [List<u8>]) -> List<u8> { entries.flatten() + zeros(1024) }
 
+// How a zip's sizes are written. A piped entry's follow its data.
+pub table ZipStyle | is_wide: Bool | is_piped: Bool | signature: Str {
+  plain            | false         | false          | ""
+  wide             | true          | false          | ""
+  piped            | false         | true           | "PK\u{7}\u{8}"
+  piped_wide       | true          | true           | "PK\u{7}\u{8}"
+  piped_bare       | false         | true           | ""
+  piped_wide_bare  | true          | true           | ""
+}
+
+pub data ZipEntry {
+  name: Text,
+  contents: List<u8> = [],
+  method: Int = 8,
+  flags: Int = 0,
+  mode: Int = 0o100644,
+  extra: List<u8> = [],
+  style: ZipStyle = :plain,
+}
+
+fn ZipEntry.packed(self) -> List<u8> {
+  if @method == 8 { deflated(@contents) } else { copy @contents }
+}
+
+// The fields from the version to the size of the extra fields, and then the name and those fields.
+fn ZipEntry.fields(self, is_known: Bool) -> (List<u8>, List<u8>) {
+  (checksum, packed, size) = if is_known {
+    (crc_of(@contents), @packed().size, @contents.size)
+  } else {
+    (0, 0, 0)
+  }
+
+  (sizes, wide) = if @style.is_wide {
+    (le(0xffff_ffff, 4).repeat(2), concat([le(1, 2), le(16, 2), le(size, 8), le(packed, 8)]))
+  } else {
+    (le(packed, 4) + le(size, 4), zeros(0))
+  }
+
+  flags = @flags + if @style.is_piped { 8 } else { 0 }
+  fixed = concat([le(45, 2), le(flags, 2), le(@method, 2), zeros(4), le(checksum, 4), sizes])
+  (
+    concat([fixed, le(@name.size, 2), le(wide.size + @extra.size, 2)]),
+    concat([@name, wide, @extra]),
+  )
+}
+
+pub fn ZipEntry.local(self) -> List<u8> {
+  (fixed, rest) = @fields(not @style.is_piped)
+  bytes = concat(["PK", [3, 4], fixed, rest, @packed()])
+  if not @style.is_piped { return bytes }
+  width = if @style.is_wide { 8 } else { 4 }
+  concat([
+    bytes,
+    @style.signature,
+    le(crc_of(@contents), 4),
+    le(@packed().size, width),
+    le(@contents.size, width),
+  ])
+}
+
+pub fn ZipEntry.listing(self, offset: Size) -> List<u8> {
+  (fixed, rest) = @fields(true)
+  concat(["PK", [1, 2, 45, 3], fixed, zeros(8), le(@mode, 2), le(offset, 4), rest])
+}
+
+pub fn with_directory(body: [u8], listings: [List<u8>], is_wide: Bool = false) -> List<u8> {
+  directory = listings.flatten()
+  if not is_wide {
+    counts = le(listings.size, 2).repeat(2)
+    return concat([
+      body,
+      directory,
+      "PK",
+      [5, 6],
+      zeros(4),
+      counts,
+      le(directory.size, 4),
+      le(body.size, 4),
+      zeros(2),
+    ])
+  }
+
+  summary =
+    concat([zeros(8), le(listings.size, 8).repeat(2), le(directory.size, 8), le(body.size, 8)])
+  wide_end = concat(["PK", [6, 6], le(44, 8), [45, 3, 45, 0], summary])
+  locator = concat(["PK", [6, 7], zeros(4), le(body.size + directory.size, 8), le(1, 4)])
+  concat([
+    body,
+    directory,
+    wide_end,
+    locator,
+    "PK",
+    [5, 6],
+    zeros(4),
+    le(0xff, 1).repeat(12),
+    zeros(2),
+  ])
+}
+
+pub fn zipped(entries: [ZipEntry]) -> List<u8> {
+  var body = List<u8>(), listings = List<List<u8>>()
+  for entry in entries {
+    listings.push(entry.listing(body.size))
+    body += entry.local()
+  }
+
+  with_directory(body, listings, entries.any(entry => entry.style.is_wide))
+}
+
 pub fn zeros(count: Size) -> List<u8> { List.filled(count, u8(0)) }
 
 pub fn flipped(take bytes: List<u8>, at: Size) -> List<u8> {

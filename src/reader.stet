@@ -11,6 +11,7 @@ import ./findings { Fault, FaultKind, Findings, MarkedEntry }
 import ./gzip
 import ./inflate { Inflater }
 import ./markers { Marker, Markers, Scan }
+import ./zip_records
 
 const piece_size = 64 * 1024
 
@@ -25,7 +26,10 @@ fn Totals.add(edit self, piece: [u8]) {
   @size += piece.size
 }
 
-type Decoder { inflater: Inflater = Inflater.new(), totals: Totals = Totals {} }
+// Whether DEFLATE data comes just once, or in each of a gzip's members.
+pub type Framing = once | gzip_members
+
+type Decoder { framing: Framing, inflater: Inflater = Inflater.new(), totals: Totals = Totals {} }
 
 // The file's own bytes, or those that a decoder makes of the stream below.
 type Stream {
@@ -37,8 +41,9 @@ type Stream {
   parts: List<Part> = [],
 }
 
-// A stretch of a stream, such as an entry's data. It has been fetched as far as `reach`.
-type Part { reach: Int, end: Int }
+// A stretch of a stream, such as an entry's data. It has been fetched as far as `reach`, and
+// `fetched` sums that up. Its end is none until the zip descriptor that marks it has been found.
+type Part { reach: Int, end: Int?, fetched: Totals = Totals {} }
 
 // An entry of the outermost archive, which is in the stream at position `depth` of the list.
 type Entry { depth: Size, name: Text? = none, markers: Set<Marker> = Set() }
@@ -83,6 +88,12 @@ pub fn Reader.note(edit self, kind: FaultKind) {
   if @fault is not none { return }
   has_entry = @is_in_entry() and kind is not :too_large(_)
   @fault = Fault { kind, entry: if has_entry { @entry?.name } else { none } }
+}
+
+// For a fault that lies before the one that was noted, but only shows later.
+pub fn Reader.replace_fault(edit self, kind: FaultKind) {
+  @fault = none
+  @note(kind)
 }
 
 fn Reader.note_markers(edit self, markers: [Marker]) {
@@ -167,29 +178,33 @@ pub fn Reader.skip_rest(edit self) { _ = @skip_while(piece => piece.size) }
 pub fn Reader.skip_exactly(edit self, count: Size) {
   @open_part(count)
   @skip_rest()
-  if not @close_part() { fail Damaged {} }
+  if @close_part() is none { fail Damaged {} }
 }
 
-// Goes on to read just the next `size` bytes. It's damage if they turn out not to be there.
-pub fn Reader.open_part(edit self, size: Size) {
+// Goes on to read just the next `size` bytes, or with no size, those up to a zip descriptor. It's
+// damage if the stream ends first.
+pub fn Reader.open_part(edit self, size: Size?) {
   start = @position()
-  @top().parts.push(Part { reach: start, end: start + size })
+  @top().parts.push(Part { reach: start, end: size.map(count => start + count) })
 }
 
-// Returns whether all of the part was there, and has been skipped.
-pub fn Reader.close_part(edit self) -> Bool {
+// Returns none unless all of the part was there, and has been skipped.
+pub fn Reader.close_part(edit self) -> Totals? {
+  _ = @is_at_end()  // This looks for a descriptor, if none has been found yet.
   part = @top().parts.pop() else panic("a part is open")
-  part.end == @position()
+  if part.end == @position() { part.fetched } else { none }
 }
 
 // Goes on to read what the next bytes decompress to.
-pub fn Reader.open_compressed(edit self) {
-  @streams.push(Stream { scan: @markers.start_scan(), decoder: Decoder {} })
+pub fn Reader.open_compressed(edit self, framing: Framing) {
+  @streams.push(Stream { scan: @markers.start_scan(), decoder: Decoder { framing } })
 }
 
-pub fn Reader.close_compressed(edit self) {
+// Returns the totals of the last DEFLATE data, or none if that couldn't be read to its end.
+pub fn Reader.close_compressed(edit self) -> Totals? {
   @skip_rest()
-  _ = @streams.pop()
+  decoder = @streams.pop()?.decoder else panic("a compressed stream is open")
+  if decoder.inflater.status is :finished { decoder.totals } else { none }
 }
 
 // Adds to the buffered bytes, or returns false at their end.
@@ -217,17 +232,32 @@ fn Reader.fetch(edit self) -> Bool {
 }
 
 fn Reader.fetch_part(edit self, edit part: Part) -> Bool {
-  while part.reach < part.end {
-    reach = min(@position() + @buffered().size, part.end)
-    if reach > part.reach {
-      part.reach = reach
+  var is_cut_short = false
+  while part.end != part.reach {
+    fresh = @buffered()[part.reach - @position()..]
+    if part.end is none and zip_records.find_descriptor(fresh, part.fetched.size) is some(at) {
+      part.end = part.reach + at
+      continue
+    }
+
+    count = match part.end {
+      some(end) => min(end - part.reach, fresh.size)
+      // The last few bytes may be the start of a descriptor.
+      none => if is_cut_short { fresh.size } else { fresh.size - zip_records.descriptor_window }
+    }
+
+    if count > 0 {
+      part.fetched.add(fresh[..count])
+      part.reach += count
       return true
     }
 
-    if not @fetch() {
+    if is_cut_short {
       @note(:damaged)
       break
     }
+
+    is_cut_short = not @fetch()
   }
 
   false
@@ -250,8 +280,11 @@ fn Reader.decompress(edit self, edit decoder: Decoder, edit buffer: streams.Buff
     }
 
     if status is :finished {
-      if not gzip.go_to_next_member(edit self, decoder.totals) { return false }
-      decoder = Decoder {}
+      if decoder.framing is :once or not gzip.go_to_next_member(edit self, decoder.totals) {
+        return false
+      }
+
+      decoder = Decoder { framing: :gzip_members }
     }
 
     // A level that read far ahead would use up the limit before those inside it had their turn.

@@ -161,7 +161,8 @@ fn read_data(edit reader: Reader, size: Size, read: fn(edit Reader) fails Damage
   reader.open_part(size)
   read(edit reader) catch Damaged(_) { reader.note(:damaged) }
   reader.skip_rest()
-  if not reader.close_part() or reader.read((-size).floor_mod(block_size)).any(byte => byte != 0) {
+  if reader.close_part() is none
+      or reader.read((-size).floor_mod(block_size)).any(byte => byte != 0) {
     fail Damaged {}
   }
 }

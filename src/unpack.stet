@@ -5,18 +5,20 @@ import ./gzip
 import ./policy { Policy }
 import ./reader { Reader }
 import ./tar
+import ./zip
 
 const max_levels = 8
 
 // How many of the first bytes it takes to recognize a format.
 pub const head_size = tar.block_size
 
-type Format = gzip | tar | unsupported
+type Format = gzip | zip | tar | unsupported
 
 pub fn is_packed(head: [u8]) -> Bool { format_of(head) is not none }
 
 fn format_of(head: [u8]) -> Format? {
   if head.starts_with(gzip.signature) { return :gzip }
+  if zip.is_start(head) { return :zip }
 
   // A tar starts with a name, which may look like a signature.
   if tar.is_header(head) { return :tar }
@@ -51,6 +53,7 @@ pub fn search_level(edit reader: Reader, level: Size) {
     :unsupported => reader.note(:unsupported_compression)
     _ if level > max_levels => reader.note(:nested_too_deeply)
     :gzip => gzip.search(edit reader, level)
+    :zip => zip.search(edit reader, level)
     :tar => tar.search(edit reader, level)
   }
 }
