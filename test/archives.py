@@ -165,3 +165,14 @@ members = [member(rng.randbytes(300).hex().encode() * 2) for _ in range(30)]
 broken = [data[:10] + damaged(data[10:]) for data in members for _ in range(100)]
 for number, (data, reasons) in enumerate(zip(broken, reasons_for(broken))):
     assert reasons == ("" if gzip_accepts(data) else "it's damaged"), (number, reasons)
+
+# Whatever is spliced into an archive's structure, the run ends with a line for each file.
+small = [file.data for file in files if 512 < len(file.data) < 12_000 and file.data[:1] != b"."]
+spliced = []
+for data in rng.choices(small, k=3000):
+    for _ in range(rng.randint(1, 4)):
+        at, other = rng.randrange(min(len(data), 2048)), rng.choice(small)
+        patch = rng.choice([b"\xff" * 8, bytes(8), b"9" * 8, other[rng.randrange(512) :][:600]])[: rng.choice([2, 4, 600])]
+        data = data[:at] + patch + data[at + rng.choice([0, len(patch)]) :]
+    spliced.append(data)
+reasons_for(spliced)
