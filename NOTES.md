@@ -45,9 +45,9 @@
 - A gzip is known by its first three bytes, a zip by its first record, and a tar by its first header's checksum or its `ustar` mark. bzip2's signature is `BZh` and a digit from 1 to 9. A zip that follows other bytes, such as a self-extracting one, isn't recognized.
 - A file's reasons are its contents' markers, each once in the policy's order, then its first fault, then the rest. Faults are met in the order of the bytes, and one that a zip's directory shows counts at the start of its entry.
 - An entry's headers and padding are part of it. A marker that's both in an entry and outside any is reported with the entry.
-- No entry is named for damage to the gzip around an archive, for a tar header that can't be read, for bytes between entries or in two of them, or for a zip that's cut short.
+- No entry is named for damage to the gzip around an archive, for a tar header that can't be read, for bytes between entries or in two of them, or for damage in a zip that's cut short.
 - A tar has to end with two blocks of zeros. Zeros between the members of a gzip, and padding in a tar that isn't zeros, are damage. So is an entry's name of over 1 MiB, since names are held in memory.
 - A set-group-ID folder in an archive is harmless. A tar entry of an unknown type counts as a special file. A zip entry named `-` with a pipe's mode doesn't, since that's how zip records its standard input.
 - Every name that an archive gives an entry has to be safe. In a zip, a backslash counts as a slash, and a path such as `C:/a` is absolute.
-- Only decompressed bytes count toward `max_unpacked_bytes`, so a tar's entries and a zip's stored ones add nothing. Past that limit, and at a ninth level, the bytes in hand are still searched as they are.
+- Only decompressed bytes count toward `max_unpacked_bytes`, so a tar's entries and a zip's stored ones add nothing. Past that limit nothing more is decompressed, but the file's own bytes are all still searched. So are those of a ninth level.
 - `max_unpacked_bytes` is judged by its value, so `1e9` is valid, and `"1000"` and `null` aren't.

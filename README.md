@@ -2,7 +2,7 @@
 
 Runs a converter in a closed folder, and inspects the modes, links and contents of everything it made before releasing any of it. It's for testing a third party's converter, on Linux, with made-up data that contains marker strings.
 
-It isn't a sandbox: the converter has your rights, and what it writes to a fixed path elsewhere isn't seen. Markers aren't found in compressed data such as a .nii.gz, in base64, in pixels, or in character sets that aren't listed below, such as Latin-2. Such a file is reported as having no marker. A temporary file that's gone by the end of the run isn't seen.
+It isn't a sandbox: the converter has your rights, and what it writes to a fixed path elsewhere isn't seen. Packed data is recognized only at the start of a file or an entry, so compression inside a PNG, a PDF or a DICOM file isn't opened. Markers aren't found there, in base64, in pixels, or in character sets that aren't listed below, such as Latin-2. Such a file is reported as having no marker. A temporary file that's gone by the end of the run isn't seen.
 
 Paths over 4 KB are slow, in the input or the results: a tree with paths of 6 KB takes minutes.
 
@@ -52,11 +52,29 @@ A signal, a panic (101) or a lack of memory (102) ends it with another code. rel
 - `markers` are the strings that nothing released may have in its contents, its path or its link's target. Each is looked for as written, in capitals and in small letters, and each of those in UTF-8, in UTF-16 and UTF-32 of either byte order, and in Latin-1 if all its characters fit. ASCII case is ignored. Other spellings are missed unless they're listed too: another mix of cases beyond ASCII (`Émile^Zoë` for the marker `ÉMILE^ZOË`), or an accent that's written as a character of its own.
 - `release` lists what may be released from out/, and the mode that it gets. A pattern with no slash matches a name at any depth, `./a.png` matches only at the top, and `staff/**` matches all of a folder. Where several rules apply, even through different hard links, a file gets only the permissions that they all give. A symbolic link is withheld if its target gets more than the link's own rules give. Patterns start inside out/, so one that begins with `out/` is refused, and `./out/**` means a folder named out among the results. A pattern that matches nothing but folders gets a warning, and a withheld name counts as a match.
 - `folder_mode` is the mode of released folders. It's 0700 by default.
+- `max_unpacked_bytes` is the most that decompressing one file may yield, added up over all its levels. It's a positive whole number, and 10000000000 by default.
+
+## Packed files
+gzip, zip and tar are recognized by their contents, in the results, the inputs and the rest of the working folder, but not in the log. Markers are looked for at every level: in the packed bytes, in entries' names and in what's unpacked. A clean file is released byte for byte, and patterns and modes apply to the file and not to its entries. One with any of these faults, at any level, is withheld:
+
+| Reason | When |
+|-|-|
+| `it's damaged` | It's cut short, fails a checksum, contradicts itself, or has bytes that belong to no part of it, or to two. Zeros at the end are harmless. |
+| `it's encrypted` | A zip entry is encrypted. |
+| `it uses unsupported compression` | It has the signature of xz, bzip2, zstd, lz4, 7z or rar, a zip entry is neither stored nor deflated, or a tar entry is sparse. |
+| `it's unsafe to unpack` | An entry is a link of either kind, a special file or a set-ID file, or its path is absolute or has a `..` step. |
+| `it's nested too deeply` | There are more than 8 levels. Each gzip, zip or tar is one. |
+| `it unpacks to more than 1000 bytes` | It's over `max_unpacked_bytes`. Nothing more of it is decompressed. |
+
+The report gives a file's markers and its first fault, each with the entry of the outermost zip or tar to look in, as in `it contains the marker "DOE^JANE" (entry "day1/a.nii.gz")`. Entries after a fault are still searched. But if the size of a zip entry that isn't deflated is wrong, later entries may be taken for part of it, so the damaged file's line may miss their markers.
+
+Nothing is unpacked to the disk. It takes a few MB of memory at any size, and about 30 bytes more for each entry of a zip.
 
 ## What's proved, and what's tested
 Proved of the decisions, whatever the inspection finds:
 - A file is approved only if a rule lists it, with a mode that's within every rule for each of its names. That it gets all of that mode is only tested. A set-ID file, a pipe, a socket or a device is never approved.
 - A file in which a marker was found is withheld under every name that was found for it. So is a link with one in its target, and any name with one in its path.
+- A file in which a fault was found is withheld under every name too. One that was recognized as packed is searched, and it keeps the fault and every marker that the search returned. The search changes no file.
 - A file that has more hard links than were found isn't opened, and is withheld.
 - A symbolic link is approved only if its target is relative, doesn't climb above the top, and leads to a path at which a file is approved, with a mode that's within every rule for the link's own name. That the path is the one that Linux would reach is only tested.
 - Every name that was found gets one decision, and each refusal has a reason. A listed file with none of the faults is approved. That good links and folders are approved is only tested.
@@ -74,9 +92,10 @@ Proved of what's done with the decisions:
 Checked on every run:
 - private/ and the `--into` folder are closed to other users before the converter starts.
 - private/ and the `--into` folder have no new access, owner or entries, and their status change times haven't moved. That relies on the disk to keep those times.
-- Each file is scanned again as it's copied. One that has a marker by then, or another size, time or checksum, stops the whole release. The checksum is xxHash, which a hostile program could match.
+- Each file is scanned again as it's copied, and the copy of a packed one is searched at every level. One that has a marker or a fault by then, or another size, time or checksum, stops the whole release. The checksum is xxHash, which a hostile program could match.
 
-Only tested: finding the names and the markers, reading the policy and matching its patterns, that every process is waited for, that those checks notice what they should, the warnings, and the exit codes.
+Only tested: finding the names and the markers, recognizing packed data, reading all of it and finding its faults, reading the policy and matching its patterns, that every process is waited for, that those checks notice what they should, the warnings, and the exit codes.
 - The whole program runs on a simulated machine, on generated trees of files, hard links, symbolic links, pipes and modes. released/ and the report are compared with a plain model's (src/tree_model.tests).
+- Nested archives are generated with Python's libraries, and their reports are compared with a plain model's. They're also cut and garbled, and zlib judges the damaged DEFLATE (test/archives.py).
 - Each call to the disk in the setup and after the run is made to fail in turn, and the power is cut at each step of the release.
-- The scripts in test/ try real processes, signals, ACLs, groups, link targets, Python's spellings of markers, the log, a full standard output and large results. Another user's access is judged from modes and ACLs, and is never tried.
+- The scripts in test/ try real processes, signals, ACLs, groups, link targets, Python's spellings of markers, gzip, zip and tar, the log, a full standard output and large results. Another user's access is judged from modes and ACLs, and is never tried.
