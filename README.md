@@ -74,7 +74,7 @@ Nothing is unpacked to the disk. It takes a few MB of memory at any size, and ab
 Proved of the decisions, whatever the inspection finds:
 - A file is approved only if a rule lists it, with a mode that's within every rule for each of its names. That it gets all of that mode is only tested. A set-ID file, a pipe, a socket or a device is never approved.
 - A file in which a marker was found is withheld under every name that was found for it. So is a link with one in its target, and any name with one in its path.
-- A file in which a fault was found is withheld under every name too. One that was recognized as packed is searched, and it keeps the fault and every marker that the search returned. The search changes no file.
+- A file in which a fault was found is withheld under every name too. A file that was recognized as packed is searched, and the fault and every marker that the search returns are recorded for it. The search changes no file.
 - A file that has more hard links than were found isn't opened, and is withheld.
 - A symbolic link is approved only if its target is relative, doesn't climb above the top, and leads to a path at which a file is approved, with a mode that's within every rule for the link's own name. That the path is the one that Linux would reach is only tested.
 - Every name that was found gets one decision, and each refusal has a reason. A listed file with none of the faults is approved. That good links and folders are approved is only tested.
