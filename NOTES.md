@@ -1,18 +1,20 @@
 # Notes
 
 ## Open questions
-- Should a sparse entry of a tar (`tar -S`) be read? Its stored bytes aren't the file's, so for now it's withheld as unsupported compression.
+- With `"links": "copy"`, should a narrow rule for a link's target also narrow the copy? The copy gets the mode of the link's name alone, as asked. So with `*.png` at 0644 and `staff/**` at 0600, a link `d.png` to `staff/c.png` releases those bytes at 0644, where `"keep"` leaves them at 0600.
+- Should a link be copied if its target is set-ID, has a marker only in its name, or is elsewhere in the working folder, such as tmp/? For now it's withheld, as it is with `"keep"`.
 
 ## Rules that always hold
 1. Nothing is released with broader permissions than its policy allows. No released name, even a link, reaches a file with broader permissions than that name's rules allow.
-2. A file containing a forbidden marker, in any of the spellings that README.md gives and wherever in the file it lies, at any level of packing, is withheld under all its hard-linked names.
+2. A file containing a forbidden marker, in any of the spellings that README.md gives and wherever in the file it lies, at any level of packing, is withheld under all its hard-linked names, and no link is released as a copy of it.
 3. Links leading outside the folder are never followed or released.
 4. A crashed run releases nothing, whether it's the converter that crashes or the wrapper.
 5. No other user can see a result until its writers have ended and it has been checked.
 6. Everything that a finished converter left in its folder gets a decision, and the report explains it.
 7. A failed setup removes nothing that it didn't make.
-8. A file that's recognized as packed is released only if all of it, at every level, was read and had no marker and no fault.
+8. A file that's recognized as packed is released, or copied for a link, only if all of it, at every level, was read and had no marker and no fault.
 9. Checking an archive never follows its links, or writes anything outside private/.
+10. With `"links": "copy"`, released/ holds no symbolic link, and each copy has exactly its target's bytes.
 
 ## Other rules
 - Closed means closed to other users. There's no sandbox, and neither the folders above `--into` nor temporary files that have gone are watched.
@@ -25,7 +27,10 @@
 - The converter has no standard input, terminal, core dumps or `XDG_` variables. Paths in its arguments start from its working folder.
 - Its standard output and error are one pipe, which is copied to converter.log. If that can't be written, the converter is stopped and nothing is released.
 - Any mode is harmless and is replaced, except set-user-ID or set-group-ID on a file.
-- A symbolic link needs a rule of its own, and has to lead straight to a released file. Links to folders or to other links are withheld. So is one whose target is released with a permission that any rule for the link's name doesn't give. The target's own decision doesn't change.
+- A symbolic link needs a rule of its own, and has to lead straight to a file in out/. Links to folders or to other links are withheld. The target's own decision doesn't change.
+- With `"links": "keep"`, a link's target has to be released, and with no permission that any rule for the link's name doesn't give.
+- With `"links": "copy"`, the target has to be released, or withheld only because no pattern lists it. Otherwise the link's line says that it doesn't lead straight to a released file. A link that no pattern lists gets the same line as with `"keep"`.
+- If a copied link has several hard-linked names, each gets a copy of its own, with that name's mode, of the file that it leads to from there.
 - A folder is released only if something in it is. A finished run always makes released/, even if it's empty.
 - A file that an unrelated process still has open for writing is withheld, where the disk can tell.
 - A marker's capitals and small letters are both Unicode's full forms and those made a character at a time, so `Größe` is found as `GRÖSSE` and as `GRÖßE`.
@@ -47,6 +52,7 @@
 - An entry's headers and padding are part of it. A marker that's both in an entry and outside any is reported with the entry.
 - No entry is named for damage to the gzip around an archive, for a tar header that can't be read, for bytes between entries or in two of them, or for damage in a zip that's cut short.
 - A tar has to end with two blocks of zeros. Zeros between the members of a gzip, and padding in a tar that isn't zeros, are damage. So is an entry's name of over 1 MiB, since names are held in memory.
+- A sparse entry of a tar (`tar -S`) is withheld as unsupported compression, since its stored bytes aren't the file's.
 - A set-group-ID folder in an archive is harmless. A tar entry of an unknown type counts as a special file. A zip entry named `-` with a pipe's mode doesn't, since that's how zip records its standard input.
 - Every name that an archive gives an entry has to be safe. In a zip, a backslash counts as a slash, and a path such as `C:/a` is absolute.
 - Only decompressed bytes count toward `max_unpacked_bytes`, so a tar's entries and a zip's stored ones add nothing. Past that limit nothing more is decompressed, but the file's own bytes are all still searched. So are those of a ninth level.
