@@ -10,6 +10,8 @@ pub data Policy {
   rules: List<Rule>,
   folder_mode: Permissions,
   max_unpacked_bytes: Size,
+  // Whether a symbolic link is released as a copy of its target, and not as a link.
+  copies_links: Bool,
 }
 
 // `written` is the pattern as the policy spells it.
@@ -43,6 +45,7 @@ data PolicyFile is Json {
   release: List<WrittenRule>,
   folder_mode: Text = "0700",
   max_unpacked_bytes: json.RawJson?,
+  links: Text = "keep",
 }
 
 data WrittenRule { pattern: Text, mode: Text }
@@ -69,7 +72,13 @@ pub fn Policy.parse(text: [u8]) -> Policy {
   max_unpacked_bytes = parse_limit(file.max_unpacked_bytes?.text() else "10000000000")
     else fail InvalidPolicy { why: "max_unpacked_bytes has to be a positive whole number" }
 
-  Policy { markers, rules, folder_mode, max_unpacked_bytes }
+  copies_links = match file.links {
+    "keep" => false
+    "copy" => true
+    else => fail InvalidPolicy { why: `links has to be "keep" or "copy"` }
+  }
+
+  Policy { markers, rules, folder_mode, max_unpacked_bytes, copies_links }
 }
 
 // No run could unpack as much as the largest Size, so that stands for any number above it.

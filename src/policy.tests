@@ -65,3 +65,16 @@ test "any other max_unpacked_bytes is refused by name" {
   limit = each("0", "-1", "-1e30", "1.5", "1.00000000000000000001", `"1000"`, "null", "true", "[1]")
   expect complaint(with_limit(limit)) == "max_unpacked_bytes has to be a positive whole number"
 }
+
+fn with_links(value: Str) -> Text { `{"markers": [], "release": [], "links": ` + value + " }" }
+
+test "links are kept unless the policy says to copy them" {
+  expect not with_rules("").copies_links
+  expect not Policy.parse(with_links(`"keep"`)).copies_links
+  expect Policy.parse(with_links(`"copy"`)).copies_links
+}
+
+test "any other value of links is refused by name" {
+  value = each(`"follow"`, `"Copy"`, `""`, "null", "true", "1", `["copy"]`, `{"copy": true}`)
+  expect complaint(with_links(value)).contains("links")
+}
