@@ -30,6 +30,13 @@ pub fn Stamp.of(file: unix.Metadata) -> Stamp {
   Stamp { device: file.device, inode: file.inode, size: file.size, modified: file.modified }
 }
 
+// A file to copy: where to open it, and what it was like when it was inspected.
+pub data Source { name: Text, stamp: Stamp?, checksum: u64? }
+
+pub fn Item.as_source(self, name: Str) -> Source {
+  Source { name, stamp: @stamp, checksum: @checksum }
+}
+
 pub type Kind = file | link(target: Text) | folder | special(Special)
 
 pub type Special = pipe | socket | device

@@ -5,7 +5,7 @@
 import file_details
 import io
 import ./findings { Findings }
-import ./items { Item, Stamp, result_path }
+import ./items { Source, Stamp, result_path }
 import ./modes { Permissions }
 import ./policy { Policy }
 import ./rules { Decision, Ruling, is_file_at }
@@ -114,31 +114,43 @@ fn stage_names(stage: io.Folder, work: io.Folder, policy: Policy, ruling: Ruling
       :file(mode) => if first_path is some(first) {
         file_details.make_hard_link_in(stage, first, path_of(decision))
       } else {
-        duplicate = stage.create_new(path_of(decision), replacing: none, mode: 0o600)
-        copy_checked(work.open(decision.name), ruling.item, policy, duplicate)
-        file_details.set_metadata(duplicate, mode: mode)
-        duplicate.close()
+        source = ruling.item.as_source(decision.name)
+        stage_copy(stage, work, policy, source, path_of(decision), mode)
         first_path = path_of(decision)
       }
     }
   }
 }
 
+fn stage_copy(
+  stage: io.Folder,
+  work: io.Folder,
+  policy: Policy,
+  source: Source,
+  path: Str,
+  mode: Permissions,
+) {
+  duplicate = stage.create_new(path, replacing: none, mode: 0o600)
+  copy_checked(work.open(source.name), source, policy, duplicate)
+  file_details.set_metadata(duplicate, mode: mode)
+  duplicate.close()
+}
+
 // A writer that wasn't observed could have changed the file since the survey, and hidden that from
 // its stamp. So the very bytes that are copied are scanned again, at every level.
-fn copy_checked(original: io.File, item: Item, policy: Policy, duplicate: io.File) {
+fn copy_checked(original: io.File, source: Source, policy: Policy, duplicate: io.File) {
   claim if succeeds {
     last read_contents returned scanned
       and scanned.markers.is_empty()
-      and item.checksum == scanned.checksum
+      and source.checksum == scanned.checksum
       and if scanned.is_packed {
         last unpack.search returned inside and inside.markers.is_empty() and inside.fault is none
       }
   }
 
-  check_unchanged(original, item)
+  check_unchanged(original, source)
   copied = read_contents(original, policy.markers, piece => duplicate.add(piece))
-  if not copied.markers.is_empty() or item.checksum != copied.checksum {
+  if not copied.markers.is_empty() or source.checksum != copied.checksum {
     fail original.error(:changed)
   }
 
@@ -146,11 +158,11 @@ fn copy_checked(original: io.File, item: Item, policy: Policy, duplicate: io.Fil
     fail original.error(:changed)
   }
 
-  check_unchanged(original, item)
+  check_unchanged(original, source)
 }
 
-fn check_unchanged(file: io.File, item: Item) {
-  if item.stamp != Stamp.of(file_details.metadata_of(file)) { fail file.error(:changed) }
+fn check_unchanged(file: io.File, source: Source) {
+  if source.stamp != Stamp.of(file_details.metadata_of(file)) { fail file.error(:changed) }
 }
 
 fn path_of(decision: Decision) -> Str {

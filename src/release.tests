@@ -77,10 +77,10 @@ test "a packed copy is searched again, in case a change has kept the checksum to
   work = io.Folder.open_or_create("work")
   work.save("a", each(gzipped("DOE"), gzipped("x") + [1]))
   policy = Policy.parse(policy_text)
-  item = Item { ..survey.survey(work, policy)[0], markers: [], fault: none }
+  source = survey.survey(work, policy)[0].as_source("a")
   expect copy_checked(
     work.open("a"),
-    item,
+    source,
     policy,
     work.create_new("b", replacing: none),
   ) fails io.Error { reason: :changed, .. }
