@@ -77,13 +77,26 @@ spec fn approves_file(ruling: Ruling, path: Str) -> Bool {
   any decision in ruling.decisions { is_file_at(decision, path) }
 }
 
+spec fn approves_copy(ruling: Ruling, path: Str) -> Bool {
+  any decision in ruling.decisions {
+    decision.verdict is :copied_link(_, _) and result_path(decision.name) == path
+  }
+}
+
 // A file is copied under its first released name, and its other names are hard links to that copy.
+// Each name of a copied link gets a file of its own.
 fn stage_names(stage: io.Folder, work: io.Folder, policy: Policy, ruling: Ruling) {
   claim before io.Folder.open(_, name) {
-    any decision in ruling.decisions { decision.name == name and decision.verdict is :file(_) }
+    any decision in ruling.decisions {
+      (decision.verdict is :file(_) and decision.name == name)
+        or (decision.verdict is :copied_link(source, _) and source.name == name)
+    }
   }
 
-  claim before io.Folder.create_new(_, path, _, _, _) { approves_file(ruling, path) }
+  claim before io.Folder.create_new(_, path, _, _, _) {
+    approves_file(ruling, path) or approves_copy(ruling, path)
+  }
+
   claim before file_details.make_hard_link_in(_, from, at) {
     approves_file(ruling, from) and approves_file(ruling, at)
   }
@@ -97,7 +110,9 @@ fn stage_names(stage: io.Folder, work: io.Folder, policy: Policy, ruling: Ruling
   }
 
   claim before file_details.set_metadata(mode: given) {
-    any decision in ruling.decisions { decision.verdict is :file(mode) and given == Int(mode) }
+    any decision in ruling.decisions {
+      decision.verdict is :file(mode) | :copied_link(_, mode) and given == Int(mode)
+    }
   }
 
   claim if succeeds {
@@ -111,6 +126,7 @@ fn stage_names(stage: io.Folder, work: io.Folder, policy: Policy, ruling: Ruling
     match decision.verdict {
       :withheld(_) | :folder(_) => {}
       :link(route) => file_details.make_symlink_below(stage, path_of(decision), route.target())
+      :copied_link(source, mode) => stage_copy(stage, work, policy, source, path_of(decision), mode)
       :file(mode) => if first_path is some(first) {
         file_details.make_hard_link_in(stage, first, path_of(decision))
       } else {

@@ -92,6 +92,10 @@ fn line_for(item: Item, decision: Decision) -> Line {
     :withheld(reasons) =>
       (Outcome.withheld, reasons.map(reason => explain(reason) + place_of(reason, item)).join("; "))
     :link(route) => (Outcome.released, "it leads to the released file {quote(route.target())}")
+    :copied_link(source, mode) => (
+      Outcome.released,
+      "it's released as a copy of {quote(source.name)}, with the policy's mode {octal(mode)}",
+    )
     :file(mode) => explain_release("it's listed and has no marker", item.mode, mode)
     :folder(mode) => explain_release("it holds released results", item.mode, mode)
   }

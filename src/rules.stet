@@ -1,6 +1,6 @@
 // Decides what's released, and with which permissions. Nothing here touches the disk.
 import ./findings { Fault }
-import ./items { Item, Special, result_path }
+import ./items { Item, Source, Special, result_path }
 import ./links { Route }
 import ./markers { Marker }
 import ./modes { Permissions }
@@ -11,7 +11,12 @@ pub data Ruling { item: Item, decisions: List<Decision> }
 pub data Decision { name: Text, verdict: Verdict }
 
 // A name is withheld, or else released as one of the other cases.
-pub type Verdict = withheld(List<Reason>) | file(Permissions) | link(Route) | folder(Permissions)
+pub type Verdict =
+  | withheld(List<Reason>)
+  | file(Permissions)
+  | link(Route)
+  | copied_link(Source, Permissions)
+  | folder(Permissions)
 
 pub type Reason =
   | marker_in_contents(Marker)
@@ -44,10 +49,19 @@ spec fn is_safe(policy: Policy, item: Item, decision: Decision) -> Bool {
         and (item.mode & 0o6000) == 0
         and is_listed(policy, path)
         and every name in item.names { is_allowed(policy, name, mode) }
-      :link(route) => item.kind is :link(target)
+      :link(route) => not policy.copies_links
+        and item.kind is :link(target)
         and links.read_target(target, links.depth_of(path)) == :inside(route)
         and route.stays_inside(path.bytes.count(byte => byte == '/'))
         and is_listed(policy, path)
+      :copied_link(source, mode) => policy.copies_links
+        and item.kind is :link(target)
+        and links.read_target(target, links.depth_of(path)) is :inside(route)
+        and route.stays_inside(path.bytes.count(byte => byte == '/'))
+        and result_path(source.name) is some(reached)
+        and reached == route.destination(path)
+        and is_listed(policy, path)
+        and is_allowed(policy, decision.name, mode)
       :folder(mode) => item.kind is :folder and mode == policy.folder_mode
     }
 }
@@ -144,12 +158,24 @@ fn Released.add(edit self, decision: Decision) {
   }
 }
 
+// The files that a link may be released as a copy of, by their paths.
+type Sources = Map<Text, Source>
+
+// A link's target needs no rule of its own, but it has to pass every other check.
+fn add_source(edit sources: Sources, item: Item, decision: Decision) {
+  if item.kind is :file and decision.verdict is :file(_) | :withheld([:unlisted]) {
+    path = result_path(decision.name) else panic("only results are matched with the rules")
+    sources[path] = item.as_source(decision.name)
+  }
+}
+
 fn verdict_for(
   policy: Policy,
   item: Item,
   name: Str,
   mode: Permissions,
   released: Released,
+  sources: Sources,
 ) -> Verdict {
   var reasons = objections(policy, item, name)
   path = result_path(name) else return :withheld(reasons)
@@ -161,6 +187,13 @@ fn verdict_for(
       if reasons.is_empty() { return :file(mode) }
     }
     :link(target) => match links.read_target(target, links.depth_of(path)) {
+      :inside(route) if policy.copies_links and policy.mode_for(path) is some(allowed) => {
+        if sources.get(route.destination(path)) is some(source) {
+          if reasons.is_empty() { return :copied_link(source, allowed) }
+        } else {
+          reasons.push(:target_not_released)
+        }
+      }
       :inside(route) => {
         if released.files.get(route.destination(path)) is some(reached) {
           if policy.mode_for(path) is some(allowed) and (reached & ~allowed) != 0 {
@@ -186,7 +219,7 @@ fn verdict_for(
   :withheld(reasons)
 }
 
-fn judge(policy: Policy, item: Item, released: Released) -> List<Decision> {
+fn judge(policy: Policy, item: Item, released: Released, sources: Sources) -> List<Decision> {
   claim result.map(decision => decision.name) == item.names
   claim every decision in result { is_safe(policy, item, decision) }
   claim every decision in result {
@@ -199,7 +232,7 @@ fn judge(policy: Policy, item: Item, released: Released) -> List<Decision> {
   mode = shared_mode(policy, item.names)
   item.names.map(name => Decision {
     name,
-    verdict: verdict_for(policy, item, name, mode, released),
+    verdict: verdict_for(policy, item, name, mode, released, sources),
   })
 }
 
@@ -243,13 +276,17 @@ pub fn decide(policy: Policy, found: [Item]) -> List<Ruling> {
   }
 
   in_turn = found.sorted_by(item => turn(item.kind))
-  var rulings = List<Ruling>(), released = Released {}
+  var rulings = List<Ruling>(), released = Released {}, sources: Sources = Map()
   for at, item in in_turn {
     invariant rulings.map(ruling => ruling.item) == in_turn[..at]
     invariant every path, mode in released.files { releases_file(rulings, path, mode) }
 
-    decisions = judge(policy, item, released)
-    for decision in decisions { released.add(decision) }
+    decisions = judge(policy, item, released, sources)
+    for decision in decisions {
+      released.add(decision)
+      if policy.copies_links { add_source(edit sources, item, decision) }
+    }
+
     rulings.push(Ruling { item, decisions })
   }
 

@@ -6,9 +6,9 @@ const policy_text = `
   }
   `
 
-fn verdicts(found: [Item]) -> Map<Text, Verdict> {
+fn verdicts(found: [Item], copies_links: Bool = false) -> Map<Text, Verdict> {
   var by_name = Map<Text, Verdict>()
-  for ruling in decide(Policy.parse(policy_text), found) {
+  for ruling in decide(Policy { ..Policy.parse(policy_text), copies_links }, found) {
     for decision in ruling.decisions { by_name[decision.name] = decision.verdict }
   }
 
@@ -99,4 +99,56 @@ test "a folder is released only if something in it is" {
   ])
   expect found[each("out/a", "out/a/b", "out/links")] == :folder(0o750)
   expect found["out/scratch"] == :withheld([:holds_nothing_released])
+}
+
+fn copy_of(name: Str, mode: Permissions) -> Verdict {
+  :copied_link(file(name).as_source(name), mode)
+}
+
+test "a copied link gets the mode of its own name, and its target's decision doesn't change" {
+  target = file(each("out/a.png", "out/a.csv", "out/a.tmp"))
+  name = target.names[0]
+  found = verdicts([link("out/latest.csv", name.trim_prefix("out/")), target], copies_links: true)
+  expect found["out/latest.csv"] == copy_of(name, 0o660)
+  expect found[name] == verdict_on(target)
+}
+
+test "a link isn't copied if anything but a missing pattern is wrong with its target" {
+  name = each("a.png", "a.tmp")
+  clean = file("out/{name}")
+  target = each(
+    Item { ..clean, markers: ["DOE"] },
+    Item { ..clean, fault: Fault { kind: :damaged } },
+    Item { ..clean, is_linked_outside: true },
+    Item { ..clean, has_writer: true },
+    Item { ..clean, mode: 0o4600 },
+    Item { ..clean, kind: :special(:pipe) },
+    Item { ..clean, kind: :folder },
+    Item { ..clean, kind: :link("b.png") },
+    file("tmp/{name}"),
+  )
+  found = verdicts([target, file("out/b.png"), link("out/latest.png", name)], copies_links: true)
+  expect found["out/latest.png"] == :withheld([:target_not_released])
+}
+
+test "each name of a copied link has its own target and mode" {
+  names: List<Text> = ["out/link.png", "out/d/link.csv", "out/e/link.png", "out/doe.png"]
+  found = verdicts(
+    [Item { names, kind: :link("a.tmp") }, file("out/a.tmp"), file("out/d/a.tmp")],
+    copies_links: true,
+  )
+  expect found["out/link.png"] == copy_of("out/a.tmp", 0o644)
+  expect found["out/d/link.csv"] == copy_of("out/d/a.tmp", 0o660)
+  expect found["out/e/link.png"] == :withheld([:target_not_released])
+  expect found["out/doe.png"] == :withheld([:marker_in_name("DOE")])
+}
+
+test "a link that's unlisted, or that leads outside out/, is withheld just as if links were kept" {
+  subject = each(
+    link("out/link.tmp", each("a.png", "a.tmp")),
+    link("out/link.png", each("../tmp/a.png", "/a.png", "d/../a.png", "a.png/")),
+  )
+  found = [subject, file("out/a.png"), file("out/a.tmp"), file("tmp/a.png")]
+  expect verdicts(found)[subject.names[0]] is :withheld(_)
+  expect verdicts(found, copies_links: true) == verdicts(found)
 }

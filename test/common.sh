@@ -38,6 +38,10 @@ expect_text() {
   grep -qF -- "$2" "$1" || fail "expected '$2' in $1"
 }
 
+expect_report() {
+  diff - report || fail "the report differs"
+}
+
 # Compares the whole release with its arguments, each of which is "PATH KIND MODE".
 expect_released() {
   actual=$(find run/released -mindepth 1 -printf '%P %y %m\n' | LC_ALL=C sort)

@@ -12,10 +12,6 @@ set_policy() {
   echo '{"markers": ['"$1"'], "release": [{"pattern": "*", "mode": "0640"}]'"${2-}}" > policy.json
 }
 
-expect_report() {
-  diff - report || fail "the report differs"
-}
-
 rm scans/a.dcm
 
 # Gzip is known by its contents, wherever the file is.

@@ -1,0 +1,95 @@
+#!/bin/bash
+# Symbolic links that are released as ordinary files.
+set -eu
+. "$(dirname "$0")/common.sh"
+
+images='{"pattern": "*.png", "mode": "0640"}'
+staff='{"pattern": "staff/**", "mode": "0600"}'
+
+# set_policy LINKS RULES
+set_policy() {
+  echo '{"markers": ["DOE^JANE"], "release": ['"$2"'], "links": "'"$1"'"}' > policy.json
+}
+
+# expect_copy PATH TARGET checks that a result is a file of its own, with the target's bytes.
+expect_copy() {
+  [ "$(stat -c '%F %h' "run/released/$1")" = 'regular file 1' ] || fail "$1 isn't a file of its own"
+  cmp "run/released/$1" "run/private/work/out/$2"
+}
+
+set_policy copy "$images"
+expect_exit 0 sh -c 'echo one > out/v1.png; ln -s v1.png out/latest.png'
+expect_report <<'END'
+released link   0777 "out/latest.png": it's released as a copy of "out/v1.png", with the policy's mode 0640
+released file   0600 "out/v1.png": it's listed and has no marker, so it gets the policy's mode 0640
+2 released, 0 repaired, 0 withheld
+END
+expect_released 'latest.png f 640' 'v1.png f 640'
+expect_copy latest.png v1.png
+
+# Only a listed link that leads straight to a file is copied.
+expect_exit 1 sh -c 'mkdir out/s; echo one > out/s/a.png; ln -s s/a.png out/b.png; ln -s b.png out/c.png
+  ln -s s out/d.png; ln -s gone.png out/e.png; ln -s s/a.png out/f.txt'
+expect_report <<'END'
+released link   0777 "out/b.png": it's released as a copy of "out/s/a.png", with the policy's mode 0640
+withheld link   0777 "out/c.png": it doesn't lead straight to a released file
+withheld link   0777 "out/d.png": it doesn't lead straight to a released file
+withheld link   0777 "out/e.png": it doesn't lead straight to a released file
+withheld link   0777 "out/f.txt": no pattern in the policy matches it
+released folder 0700 "out/s": it holds released results, so it gets the policy's mode 0700
+released file   0600 "out/s/a.png": it's listed and has no marker, so it gets the policy's mode 0640
+3 released, 0 repaired, 4 withheld
+END
+expect_released 'b.png f 640' 's d 700' 's/a.png f 640'
+
+# A scratch file's marker or fault doesn't get out by way of a link.
+expect_exit 1 sh -ec 'cd out; cp ../in/a.dcm a.tmp; gzip < a.tmp > b.tmp; echo x | gzip | head -c 12 > c.tmp
+  for name in a b c; do ln -s $name.tmp $name.png; done'
+expect_released
+
+# A target that's locked, and whose name isn't UTF-8.
+expect_exit 1 sh -ec 'cd out; name=$(printf "a\377"); echo one > "$name"; chmod 0 "$name"; ln -s "$name" b.png'
+expect_text report 'released as a copy of "out/a\x{ff}", with'
+expect_text run/released/b.png one
+
+# The target needn't be listed.
+set_policy copy '{"pattern": "*.nii.gz", "mode": "0640"}'
+expect_exit 1 sh -c 'mkdir out/parts; echo pixels | gzip > out/parts/1.tmp; ln out/parts/1.tmp out/parts/2.tmp
+  ln -s ./parts/2.tmp out/scan.nii.gz'
+expect_report <<'END'
+withheld folder 0700 "out/parts": nothing in it is released
+withheld file   0600 "out/parts/1.tmp": no pattern in the policy matches it
+withheld file   0600 "out/parts/2.tmp" (hard link to "out/parts/1.tmp"): no pattern in the policy matches it
+released link   0777 "out/scan.nii.gz": it's released as a copy of "out/parts/2.tmp", with the policy's mode 0640
+1 released, 0 repaired, 3 withheld
+END
+expect_released 'scan.nii.gz f 640'
+expect_copy scan.nii.gz parts/2.tmp
+
+# A target that's broader than the link's own rules only matters if the link is kept.
+set_policy copy "$images, $staff"
+converter='echo one > out/a.png; chmod 666 out/a.png; mkdir out/staff; ln -s ../a.png out/staff/b.png'
+expect_exit 0 sh -c "$converter"
+expect_report <<'END'
+repaired file   0666 "out/a.png": it's listed and has no marker, but its mode was too broad, and is now 0640
+released folder 0700 "out/staff": it holds released results, so it gets the policy's mode 0700
+released link   0777 "out/staff/b.png": it's released as a copy of "out/a.png", with the policy's mode 0600
+2 released, 1 repaired, 0 withheld
+END
+expect_released 'a.png f 640' 'staff d 700' 'staff/b.png f 600'
+
+set_policy keep "$images, $staff"
+expect_exit 1 sh -c "$converter; ln -s a.png out/latest.png"
+expect_report <<'END'
+repaired file   0666 "out/a.png": it's listed and has no marker, but its mode was too broad, and is now 0640
+released link   0777 "out/latest.png": it leads to the released file "a.png"
+withheld folder 0700 "out/staff": nothing in it is released
+withheld link   0777 "out/staff/b.png": its target's mode 0640 is broader than its own rules allow
+1 released, 1 repaired, 2 withheld
+END
+expect_released 'a.png f 640' 'latest.png l 777'
+
+set_policy follow "$images"
+expect_exit 2 true
+expect_text errors links
+expect_report < /dev/null
