@@ -4,7 +4,7 @@ import file_details
 import server/scenarios { CommandResult, main_host, start_command }
 import ./modes { Mode }
 import ./packing { gzipped, zeros }
-import ./tree_model { Entry, LeftMode, Place, Rules, Tree }
+import ./tree_model { Entry, LeftMode, Name, Place, Rules, Tree }
 
 with scenarios
 
@@ -577,6 +577,19 @@ test "whatever tree is left, the release and the report are the model's" (
   folder_modes: List<(Place, LeftMode)>,
 ) {
   check_tree(Tree.new(rules, entries, folder_modes), rules)
+}
+
+// Few of those trees have a link to copy, so here every entry is followed by a link to it.
+test "whatever the links lead to, their copies are the model's" (
+  drawn: Rules,
+  linked: List<(Entry, Place, Name)>,
+) {
+  rules = Rules { ..drawn, links: :copied }
+  entries = linked.flat_map(((target, place, name)) => {
+    [target, Entry { place, name, thing: :link(0) }].map(entry => copy entry)
+  })
+
+  check_tree(Tree.new(rules, entries, []), rules)
 }
 
 // More than inspecting and releasing those files takes, as the next test checks.

@@ -89,7 +89,20 @@ pub type Thing =
 
 pub data Entry { place: Place, name: Name, thing: Thing }
 
-pub data Rules { images: RuleMode, sheets: RuleMode, staff: RuleMode, has_open_folders: Bool }
+pub data Rules {
+  images: RuleMode,
+  sheets: RuleMode,
+  staff: RuleMode,
+  has_open_folders: Bool,
+  links: Links,
+}
+
+// What the policy's field says, if it's there.
+pub table Links | field: Str {
+  unsaid        | ""
+  kept          | `"links": "keep",`
+  copied        | `"links": "copy",`
+}
 
 fn Rules.folder_mode(self) -> Int {
   if @has_open_folders { 0o755 } else { 0o700 }
@@ -99,7 +112,7 @@ fn octal(mode: Int) -> Text { mode.to_radix(8, 4) }
 
 pub fn Rules.policy_text(self) -> Text {
   """
-    \{"markers": ["DOE"], "folder_mode": "{octal(@folder_mode())}", "release": [
+    \{"markers": ["DOE"], "folder_mode": "{octal(@folder_mode())}", {@links.field} "release": [
       \{"pattern": "*.png", "mode": "{octal(@images.bits)}"},
       \{"pattern": "*.csv", "mode": "{octal(@sheets.bits)}"},
       \{"pattern": "staff/**", "mode": "{octal(@staff.bits)}"}]}
@@ -295,6 +308,11 @@ fn Tree.faults(self, name: Str) -> List<Text> {
     :link(text) => match land(name, text) {
       :outside => faults.push("it leads outside out/")
       :unknown => faults.push("its target has .. after a name, so it may lead outside out/")
+      :at(other)
+        if @rules.links is :copied
+          and not @rules.modes_for(name).is_empty() => if not @can_be_copied(other) {
+            faults.push("it doesn't lead straight to a released file")
+          }
       :at(other) => if not (@nodes.get(other)?.body is some(:file(_, _)) and @is_released(other)) {
         faults.push("it doesn't lead straight to a released file")
       } else {
@@ -310,6 +328,23 @@ fn Tree.faults(self, name: Str) -> List<Text> {
 }
 
 fn Tree.is_released(self, name: Str) -> Bool { @faults(name).is_empty() }
+
+fn Tree.can_be_copied(self, name: Str) -> Bool {
+  @nodes.get(name)?.body is some(:file(_, _))
+    and @faults(name).all(fault => fault == "no pattern in the policy matches it")
+}
+
+// The name that a released link is a copy of, if it's a copy.
+fn Tree.copied_from(self, name: Str) -> Text? {
+  :link(target) = @nodes[name].body else return none
+  if @rules.links is :copied and land(name, target) is :at(other) { other } else { none }
+}
+
+fn Tree.mode_of_copy(self, name: Str) -> Int {
+  var mode = 0o777
+  for allowed in @rules.modes_for(name) { mode &= allowed }
+  mode
+}
 
 fn Tree.released_mode(self, node: Node) -> Int {
   if node.body is :folder { return @rules.folder_mode() }
@@ -334,6 +369,10 @@ pub fn Tree.expected_release(self) -> Map<Text, Text> {
       :file(filling, packing) => {
         links = @names_of(node).count(other => @is_released(other))
         "file {mode} with {links} names: {system.decode_file_name(pack(filling, packing))}"
+      }
+      _ if @copied_from(name) is some(other) and @nodes[other].body is :file(filling, packing) => {
+        contents = system.decode_file_name(pack(filling, packing))
+        "file {octal(@mode_of_copy(name))} with 1 names: {contents}"
       }
       :link(target) if land(name, target) is :at(other) => "link to {other}"
       else => panic("it has a fault")
@@ -370,6 +409,11 @@ pub fn Tree.expected_report(self) -> List<Text> {
     subject = "{kind_word(node.body).pad_end(6)} {octal(node.mode)} \"{name}\""
     if not @is_released(name) {
       lines.push("withheld {subject}: {@faults(name).join("; ")}")
+    } else if @copied_from(name) is some(other) {
+      mode = octal(@mode_of_copy(name))
+      lines.push(
+        "released {subject}: it's released as a copy of \"{other}\", with the policy's mode {mode}"
+      )
     } else if node.body is :link(_) {
       lines.push("released {subject}")
     } else {
@@ -414,11 +458,12 @@ fn kind_word(body: Body) -> Str {
 }
 
 // Leaves out which hard link was found first, and all of a release's explanation but its mode.
+// A copy's explanation is kept whole.
 pub fn abridge(line: Str) -> Text {
   if line.starts_with("warning") { return line }
   (head, some(why)) = line.cut_text(": ") else return line
   subject = head.cut_text(" (hard link to ").0
-  if line.starts_with("withheld") { return "{subject}: {why}" }
+  if line.starts_with("withheld") or why.contains("a copy of") { return "{subject}: {why}" }
   if line.starts_with("released link") { subject } else { "{subject}: {why.last_bytes(4)}" }
 }
 

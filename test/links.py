@@ -19,13 +19,23 @@ for name, target in LINKS.items():
     os.symlink(target, tree / name)
 
 Path("a.dcm").write_text("DOE")
-Path("policy.json").write_text(json.dumps({"markers": ["DOE"], "release": [{"pattern": "*", "mode": "0600"}]}))
-options = ["--policy", "policy.json", "--input", "a.dcm", "--into", "run"]
-converter = ["cp", "-a", f"{tree.resolve()}/.", "out"]
-assert subprocess.run([os.environ["PROGRAM"], *options, *converter], stdout=subprocess.DEVNULL).returncode == 1
+
+
+def run(links):
+    policy = {"markers": ["DOE"], "release": [{"pattern": "*", "mode": "0600"}], "links": links}
+    Path("policy.json").write_text(json.dumps(policy))
+    options = ["--policy", "policy.json", "--input", "a.dcm", "--into", links]
+    converter = ["cp", "-a", f"{tree.resolve()}/.", "out"]
+    assert subprocess.run([os.environ["PROGRAM"], *options, *converter], stdout=subprocess.DEVNULL).returncode == 1
+
+
+run("keep")
+run("copy")
+assert not any(path.is_symlink() for path in Path("copy/released").rglob("*"))
 
 for name, target in LINKS.items():
-    original, released = Path("run/private/work/out", name), Path("run/released", name)
+    original = Path("keep/private/work/out", name)
+    released, copied = Path("keep/released", name), Path("copy/released", name)
     steps = [step for step in target.split("/") if step not in ["", "."]]
     goes_straight = (
         not target.startswith("/")
@@ -33,5 +43,6 @@ for name, target in LINKS.items():
         and ".." not in itertools.dropwhile(lambda step: step == "..", steps)
     )
     assert released.is_symlink() == (goes_straight and original.is_file()), f"{name} -> {target}"
+    assert copied.exists() == released.is_symlink(), f"{name} -> {target}"
     if released.is_symlink():
-        assert released.read_text() == original.read_text(), f"{name} -> {target}"
+        assert released.read_text() == copied.read_text() == original.read_text(), f"{name} -> {target}"
