@@ -25,6 +25,8 @@ pub fn prepare(run: RunFolder, policy: Policy, rulings: [Ruling]) -> Staged {
     fill_stage returned _ and after fill_stage returned _ { io.Folder.sync_tree returned _ }
   }
 
+  claim if policy.copies_links { file_details.make_symlink_below never called }
+
   // Files and links get into the stage only by way of their own rulings.
   claim before stage_names(_, _, _, ruling) { rulings.has(ruling) }
   claim before set_folder_mode(_, _, mode) { mode == policy.folder_mode }
@@ -99,6 +101,15 @@ fn stage_names(stage: io.Folder, work: io.Folder, policy: Policy, ruling: Ruling
 
   claim before file_details.make_hard_link_in(_, from, at) {
     approves_file(ruling, from) and approves_file(ruling, at)
+  }
+
+  // Each file is made from the source, and with the mode, that were approved for its path.
+  claim before stage_copy(_, _, _, source, path, mode) {
+    any decision in ruling.decisions {
+      result_path(decision.name) == path
+        and (decision.verdict == :copied_link(source, mode)
+          or (decision.verdict == :file(mode) and source == ruling.item.as_source(decision.name)))
+    }
   }
 
   claim before file_details.make_symlink_below(_, at, target) {

@@ -86,13 +86,26 @@ pub spec fn is_file_at(decision: Decision, path: Str) -> Bool {
 // A regular file that nothing is wrong with, under a name that the policy lists.
 spec fn is_clean_result(policy: Policy, item: Item, name: Str) -> Bool {
   path = result_path(name) else return false
+  is_clean_file(item) and is_listed(policy, path)
+}
+
+spec fn is_clean_file(item: Item) -> Bool {
   item.kind is :file
     and (item.mode & 0o6000) == 0
     and item.markers.is_empty()
     and item.fault is none
     and not item.is_linked_outside
     and not item.has_writer
-    and is_listed(policy, path)
+}
+
+// Whether the source is a name of a file that was found, and that nothing is wrong with.
+spec fn is_clean_source(found: [Item], source: Source) -> Bool {
+  any item in found {
+    is_clean_file(item)
+      and item.names.has(source.name)
+      and source.stamp == item.stamp
+      and source.checksum == item.checksum
+  }
 }
 
 spec fn is_listed(policy: Policy, path: Str) -> Bool {
@@ -116,6 +129,8 @@ fn objections(policy: Policy, item: Item, name: Str) -> List<Reason> {
       and not item.is_linked_outside
       and not item.has_writer
       and result_path(name) is not none)
+
+  claim not result.has(:unlisted)
 
   var reasons = item.markers.map(marker => Reason.marker_in_contents(marker))
   if item.fault is some(fault) { reasons.push(:fault(fault)) }
@@ -220,6 +235,7 @@ fn verdict_for(
 }
 
 fn judge(policy: Policy, item: Item, released: Released, sources: Sources) -> List<Decision> {
+  proved require every path, source in sources { result_path(source.name) == path }
   claim result.map(decision => decision.name) == item.names
   claim every decision in result { is_safe(policy, item, decision) }
   claim every decision in result {
@@ -227,6 +243,16 @@ fn judge(policy: Policy, item: Item, released: Released, sources: Sources) -> Li
       released.files.get(route.destination(path)) is some(reached)
         and is_allowed(policy, decision.name, reached)
     }
+  }
+
+  claim every decision in result {
+    if decision.verdict is :copied_link(source, _) {
+      any _, known in sources { known == source }
+    }
+  }
+
+  claim every decision in result {
+    if item.kind is :file and decision.verdict is :withheld([:unlisted]) { is_clean_file(item) }
   }
 
   mode = shared_mode(policy, item.names)
@@ -265,6 +291,13 @@ pub fn decide(policy: Policy, found: [Item]) -> List<Ruling> {
     }
   }
 
+  // A link is only ever copied from a file that passed its checks.
+  claim every ruling in result {
+    every decision in ruling.decisions {
+      if decision.verdict is :copied_link(source, _) { is_clean_source(found, source) }
+    }
+  }
+
   // Withholding everything would be safe, but useless.
   claim every ruling in result {
     every decision in ruling.decisions {
@@ -280,6 +313,9 @@ pub fn decide(policy: Policy, found: [Item]) -> List<Ruling> {
   for at, item in in_turn {
     invariant rulings.map(ruling => ruling.item) == in_turn[..at]
     invariant every path, mode in released.files { releases_file(rulings, path, mode) }
+    invariant every path, source in sources {
+      result_path(source.name) == path and is_clean_source(found, source)
+    }
 
     decisions = judge(policy, item, released, sources)
     for decision in decisions {
@@ -300,6 +336,12 @@ pub proof fn nothing_leaks(policy: Policy, found: [Item]) {
   claim every ruling in decide(policy, found) {
     every decision in ruling.decisions {
       if decision.verdict is :file(mode) { (mode & 0o7007) == 0 and ruling.item.markers.is_empty() }
+    }
+  }
+
+  claim every ruling in decide(policy, found) {
+    every decision in ruling.decisions {
+      if decision.verdict is :copied_link(_, mode) { (mode & 0o7007) == 0 }
     }
   }
 }
@@ -337,6 +379,21 @@ pub proof fn no_link_leaks(policy: Policy, found: [Item], narrow: Rule) {
             and (mode & 0o007) == 0
         }
       }
+    }
+  }
+}
+
+// Nor does a link get out a copy of a name under which there's a marker, or something unread.
+pub proof fn no_copy_leaks(policy: Policy, found: [Item], name: Text) {
+  require every item in found {
+    if item.names.has(name) {
+      not item.markers.is_empty() or item.fault is not none or item.is_linked_outside
+    }
+  }
+
+  claim every ruling in decide(policy, found) {
+    every decision in ruling.decisions {
+      if decision.verdict is :copied_link(source, _) { source.name != name }
     }
   }
 }
