@@ -14,3 +14,17 @@ expect_text report '20000 released'
 expect_exit 0 bash -ec 'cd out; levels=$(printf "subfolder/%.0s" {1..200})
   for _ in 1 2 3; do mkdir -p $levels; cd $levels; done; : > a.png'
 expect_text report '601 released'
+
+# Links are copied from a large file, and from each of another file's many names.
+sed -i 's/"folder_mode"/"links": "copy", &/' policy.json
+expect_exit 1 python3 -c 'import os
+os.chdir("out")
+open("large.tmp", "wb").write(os.urandom(64 << 20))
+os.symlink("large.tmp", "large.png")
+open("small.tmp", "w").write("pixels")
+for at in range(10000):
+    os.link("small.tmp", f"{at}.tmp")
+    os.symlink(f"{at}.tmp", f"{at}.png")'
+expect_text report '10001 released'
+[ "$(find run/released -type f -links 1 | wc -l)" = 10001 ] || fail "copies are missing"
+cmp run/released/large.png run/private/work/out/large.tmp
