@@ -50,9 +50,20 @@ A signal, a panic (101) or a lack of memory (102) ends it with another code. rel
 
 ## The policy
 - `markers` are the strings that nothing released may have in its contents, its path or its link's target. Each is looked for as written, in capitals and in small letters, and each of those in UTF-8, in UTF-16 and UTF-32 of either byte order, and in Latin-1 if all its characters fit. ASCII case is ignored. Other spellings are missed unless they're listed too: another mix of cases beyond ASCII (`Émile^Zoë` for the marker `ÉMILE^ZOË`), or an accent that's written as a character of its own.
-- `release` lists what may be released from out/, and the mode that it gets. A pattern with no slash matches a name at any depth, `./a.png` matches only at the top, and `staff/**` matches all of a folder. Where several rules apply, even through different hard links, a file gets only the permissions that they all give. A symbolic link is withheld if its target gets more than the link's own rules give. Patterns start inside out/, so one that begins with `out/` is refused, and `./out/**` means a folder named out among the results. A pattern that matches nothing but folders gets a warning, and a withheld name counts as a match.
+- `release` lists what may be released from out/, and the mode that it gets. A pattern with no slash matches a name at any depth, `./a.png` matches only at the top, and `staff/**` matches all of a folder. Where several rules apply, even through different hard links, a file gets only the permissions that they all give. A symbolic link that's kept as a link is withheld if its target gets more than the link's own rules give. Patterns start inside out/, so one that begins with `out/` is refused, and `./out/**` means a folder named out among the results. A pattern that matches nothing but folders gets a warning, and a withheld name counts as a match.
 - `folder_mode` is the mode of released folders. It's 0700 by default.
 - `max_unpacked_bytes` is the most that decompressing one file may yield, added up over all its levels. It's a positive whole number, and 10000000000 by default.
+- `links` is `"keep"`, the default, which releases symbolic links as links, or `"copy"`, which releases them as ordinary files.
+
+## Copied links
+With `"links": "copy"`, released/ holds no symbolic link, so it can be passed on by a route that drops them. A link that a pattern lists is released as a file of its own, with the bytes of the file that it leads to. It counts as released, and never as repaired:
+
+```text
+released link   0777 "out/latest.png": it's released as a copy of "out/v1.png", with the policy's mode 0640
+```
+- The copy gets the mode that the policy gives the link's name, whether the target's is broader or narrower. Each copy takes as much room as its target.
+- The target has to be in out/, but needn't match a pattern. Its own decision doesn't change, so a scratch file is still withheld, and the exit code is then 1.
+- A link is withheld if its target is withheld for any other reason, such as a marker or a fault. So is a link to a folder, to another link or to nothing.
 
 ## Packed files
 gzip, zip and tar are recognized by their contents, in the results, the inputs and the rest of the working folder, but not in the log. Markers are looked for at every level: in the packed bytes, in entries' names and in what's unpacked. A clean file is released byte for byte, and patterns and modes apply to the file and not to its entries. One with any of these faults, at any level, is withheld:
@@ -76,8 +87,9 @@ Proved of the decisions, whatever the inspection finds:
 - A file in which a marker was found is withheld under every name that was found for it. So is a link with one in its target, and any name with one in its path.
 - A file in which a fault was found is withheld under every name too. A file that was recognized as packed is searched, and the fault and every marker that the search returns are recorded for it. The search changes no file.
 - A file that has more hard links than were found isn't opened, and is withheld.
-- A symbolic link is approved only if its target is relative, doesn't climb above the top, and leads to a path at which a file is approved, with a mode that's within every rule for the link's own name. That the path is the one that Linux would reach is only tested.
-- Every name that was found gets one decision, and each refusal has a reason. A listed file with none of the faults is approved. That good links and folders are approved is only tested.
+- A symbolic link is approved as a link only if the policy keeps links, and its target is relative, doesn't climb above the top, and leads to a path at which a file is approved, with a mode that's within every rule for the link's own name. That the path is the one that Linux would reach is only tested.
+- A link is approved as a copy only if the policy copies links and a rule lists it, with a mode that's within every rule for its name. Its target is relative, doesn't climb above the top, and leads to a path at which a regular file was found. That file isn't set-ID, and no marker in its contents, fault, writer or hard link outside was found for it. Here too, that Linux would reach that path, and that the copy gets all of that mode, are only tested.
+- Every name that was found gets one decision, and each refusal has a reason. A listed file with none of the faults is approved. That good links, copies and folders are approved is only tested.
 
 Proved of the order of a run:
 - If a run has made and opened the `--into` folder, and then says that it couldn't be set up, it has taken the step that removes that folder. That step is never taken unless this run made the folder, or once the converter has started. What it removes is only tested, as is removing a folder that was made but couldn't be synced or opened.
@@ -86,16 +98,16 @@ Proved of the order of a run:
 - released/ gets its name only after filling it, syncing it and writing the report have succeeded. The step that opens the `--into` folder to other users waits for those too.
 
 Proved of what's done with the decisions:
-- Staging opens only approved files, and makes files and links only at approved paths. Each file is given a mode that was approved for it. These claims stop at the arguments of the calls to the disk, so what the calls do, which folders are made, and that all that's approved arrives, are only tested.
+- Staging opens only approved files and the targets of approved copies, and makes files and links only at approved paths. It makes no symbolic link if the policy copies them. Each file is given a mode that was approved for it. These claims stop at the arguments of the calls to the disk, so what the calls do, which folders are made, and that all that's approved arrives, are only tested.
 - The report has an entry for every decision, except about the folders and unchanged inputs that were found before the converter ran. It counts as withheld exactly when the decision was to withhold. The wording and the printing are only tested.
 
 Checked on every run:
 - private/ and the `--into` folder are closed to other users before the converter starts.
 - private/ and the `--into` folder have no new access, owner or entries, and their status change times haven't moved. That relies on the disk to keep those times.
-- Each file is scanned again as it's copied, and the copy of a packed one is searched at every level. One that has a marker or a fault by then, or another size, time or checksum, stops the whole release. The checksum is xxHash, which a hostile program could match.
+- Each file, including a copied link's target, is scanned again as it's copied, and the copy of a packed one is searched at every level. One that has a marker or a fault by then, or another size, time or checksum, stops the whole release. The checksum is xxHash, which a hostile program could match.
 
 Only tested: finding the names and the markers, recognizing packed data, reading all of it and finding its faults, reading the policy and matching its patterns, that every process is waited for, that those checks notice what they should, the warnings, and the exit codes.
 - The whole program runs on a simulated machine, on generated trees of files, hard links, symbolic links, pipes and modes. released/ and the report are compared with a plain model's (src/tree_model.tests).
 - Nested archives are generated with Python's libraries, and their reports are compared with a plain model's. They're also cut and garbled, and zlib judges the damaged DEFLATE (test/archives.py).
 - Each call to the disk in the setup and after the run is made to fail in turn, and the power is cut at each step of the release.
-- The scripts in test/ try real processes, signals, ACLs, groups, link targets, Python's spellings of markers, gzip, zip and tar, the log, a full standard output and large results. Another user's access is judged from modes and ACLs, and is never tried.
+- The scripts in test/ try real processes, signals, ACLs, groups, link targets and their copies, Python's spellings of markers, gzip, zip and tar, the log, a full standard output and large results. Another user's access is judged from modes and ACLs, and is never tried.
