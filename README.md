@@ -82,31 +82,40 @@ The report gives a file's markers and its first fault, each with the entry of th
 Nothing is unpacked to the disk. It takes a few MB of memory at any size, and about 30 bytes more for each entry of a zip.
 
 ## What's proved, and what's tested
-Proved of the decisions, whatever the inspection finds:
-- A file is approved only if a rule lists it, with a mode that's within every rule for each of its names. That it gets all of that mode is only tested. A set-ID file, a pipe, a socket or a device is never approved.
-- A file in which a marker was found is withheld under every name that was found for it. So is a link with one in its target, and any name with one in its path.
-- A file in which a fault was found is withheld under every name too. A file that was recognized as packed is searched, and the fault and every marker that the search returns are recorded for it. The search changes no file.
+A run inspects the working folder, decides whether to approve or withhold each name, and copies what's approved into the release. The proofs take the policy's rules, and what the inspection found, as given.
+
+Proved of the decisions:
+- Every name that was found gets one decision, and each refusal has a reason.
+- A file, a link or a copy is approved only if a rule lists it. A set-ID file, a pipe, a socket or a device is never approved.
+- A file's mode is within every rule for each of its names. A copy's mode is within every rule for the link's name, but may be broader than its target's.
+- A file in which a marker or a packing fault was found is withheld under every name that was found for it. So is a link with a marker found in its target, and any name with one found in its path.
 - A file that has more hard links than were found isn't opened, and is withheld.
-- A symbolic link is approved as a link only if the policy keeps links, and its target is relative, doesn't climb above the top, and leads to a path at which a file is approved, with a mode that's within every rule for the link's own name. That the path is the one that Linux would reach is only tested.
-- A link is approved as a copy only if the policy copies links and a rule lists it, with a mode that's within every rule for its name. Its target is relative, doesn't climb above the top, and leads to a path at which a regular file was found. That file isn't set-ID, and no marker in its contents, fault, writer or hard link outside was found for it. Here too, that Linux would reach that path, and that the copy gets all of that mode, are only tested.
-- Every name that was found gets one decision, and each refusal has a reason. A listed file with none of the faults is approved. That good links, copies and folders are approved is only tested.
+- A link is approved as a link only if the policy keeps links, and it leads to an approved file whose mode is within every rule for the link's own name.
+- A link is approved as a copy only if the policy copies links, and it leads to a regular file in out/. That file isn't set-ID, and wasn't found to have a marker in its contents, a packing fault, a writer or a hard link outside.
+- A listed regular file is approved if it has none of those problems, and no marker in its path.
+- A file that was recognized as packed is searched, and the markers and fault that the search returns are recorded for it. The search changes no file.
+
+In these rules, where a link leads is worked out from its text. It's proved that a link with an absolute target is never approved. That Linux would reach the same file, and so that no approved link climbs out of out/, is only tested. So is approving good links, copies and folders, and giving a file all of the mode that its rules allow.
 
 Proved of the order of a run:
 - If a run has made and opened the `--into` folder, and then says that it couldn't be set up, it has taken the step that removes that folder. That step is never taken unless this run made the folder, or once the converter has started. What it removes is only tested, as is removing a folder that was made but couldn't be synced or opened.
 - Building the release begins only after the converter has been waited for and every exit that was collected was 0, and after that, the checks for opened folders, changed folders and files beside the working folder have passed.
-- What's staged and reported is what was decided about an inspection that was made after the run.
+- The release and the report are both made from the decisions on an inspection that came after the run.
 - released/ gets its name only after filling it, syncing it and writing the report have succeeded. The step that opens the `--into` folder to other users waits for those too.
 
 Proved of what's done with the decisions:
-- Staging opens only approved files and the targets of approved copies, and makes files and links only at approved paths. It makes no symbolic link if the policy copies them. Each file is given a mode that was approved for it. These claims stop at the arguments of the calls to the disk, so what the calls do, which folders are made, and that all that's approved arrives, are only tested.
-- The report has an entry for every decision, except about the folders and unchanged inputs that were found before the converter ran. It counts as withheld exactly when the decision was to withhold. The wording and the printing are only tested.
+- Building the release opens only approved files and the targets of approved copies, and makes files and links only at approved paths. Each file is given a mode that was approved for it.
+- No symbolic link is made if the policy copies them.
+- The report has a line for every decision, except about the folders and unchanged inputs that were there before the converter ran. A line counts as withheld exactly when the decision was to withhold.
+
+These proofs stop at what the disk is asked to do. What it then does is only tested, as are the target that's written into a kept link, the released folders and their modes, that all that's approved arrives, and the report's wording and printing.
 
 Checked on every run:
 - private/ and the `--into` folder are closed to other users before the converter starts.
 - private/ and the `--into` folder have no new access, owner or entries, and their status change times haven't moved. That relies on the disk to keep those times.
 - Each file, including a copied link's target, is scanned again as it's copied, and the copy of a packed one is searched at every level. One that has a marker or a fault by then, or another size, time or checksum, stops the whole release. The checksum is xxHash, which a hostile program could match.
 
-Only tested: finding the names and the markers, recognizing packed data, reading all of it and finding its faults, reading the policy and matching its patterns, that every process is waited for, that those checks notice what they should, the warnings, and the exit codes.
+Only tested: finding the names, finding the markers in files, paths and links' targets, recognizing packed data, reading all of it and finding its faults, reading the policy and matching its patterns, that every process is waited for, that those checks notice what they should, the warnings, and the exit codes.
 - The whole program runs on a simulated machine, on generated trees of files, hard links, symbolic links, pipes and modes. released/ and the report are compared with a plain model's (src/tree_model.tests).
 - Nested archives are generated with Python's libraries, and their reports are compared with a plain model's. They're also cut and garbled, and zlib judges the damaged DEFLATE (test/archives.py).
 - Each call to the disk in the setup and after the run is made to fail in turn, and the power is cut at each step of the release.
