@@ -61,3 +61,88 @@ README.md or NOTES.md names each of these. I tried them, and they could hurt a u
 - The program inside itself, four runs into one folder, SIGKILL and a replaced target during staging, out/ swapped for a link, closed and full standard streams, `nohup`, ignored SIGCHLD, and time limits on stopped or flooding converters.
 - Modes of 0000 in the results and the policy, and odd masks, with root's capabilities dropped. No second user was tried.
 - 60,000 hard links, 20,000 copied links, 40,000 folders, a depth of 1,000, a tar of 100,000 entries and 100,000 markers each took about 10 s or less.
+
+## 2027-01-09, a second review, at 2cd5076
+The code is the same as above, so those two bugs stand. This review looked elsewhere, and found four more. None of them releases anything that should be withheld, and nothing panicked.
+
+They use this setup:
+```sh
+echo 'DOE^JANE pixels' > scan.dcm
+echo '{"markers": ["DOE^JANE"], "release": [{"pattern": "*", "mode": "0640"}]}' > policy.json
+```
+
+### Bug 3: a failed helper that its parent ignores can count as a crash, so nothing is released
+```sh
+airlock --policy policy.json --input scan.dcm --into run3 sh -c '
+  (sleep 0.1; exit 1) &
+  exec python3 -c "import time; time.sleep(1); open(\"out/a.png\", \"w\")"'
+```
+**Right answer:** a.png is released, with exit code 0. NOTES.md counts only a process "that outlives its parent", and says that "a failed helper that its parent ignores isn't a crash". This helper ended almost a second before its parent, which exited with 0.
+
+**What it did:** it exited with 3, although nothing had been left running.
+```text
+airlock: nothing was released: a process that the converter left running exited with code 1
+```
+It happens whenever the parent doesn't wait for the helper. A Go converter that starts a helper, stops it with `Process.Kill()`, and writes its result a second later gets "was killed by signal 9". Perl's `fork or exit 1; sleep 1` fails too, and passes with a `waitpid` whose answer is ignored.
+
+### Bug 4: pressing Ctrl-C twice leaves the converter's daemon running, and the folders open
+This converter takes a second to tidy up, which is when a user presses it again.
+```sh
+env --default-signal=INT airlock --policy policy.json --input scan.dcm --into run4 sh -c '
+  trap "sleep 1; exit 1" TERM; chmod -R a+rX ../..; setsid sleep 5 & echo $! > tmp/pid; wait' &
+sleep 1; kill -INT $!; sleep 0.5; kill -INT $!; wait; sleep 1
+stat -c '%a %n' run4 run4/private run4/private/work/in/scan.dcm
+grep State "/proc/$(cat run4/private/work/tmp/pid)/status"
+```
+**Right answer:** as after one SIGINT, the daemon is gone, both folders are 0700 again, and a message says that they had been opened. NOTES.md says that SIGINT stops the converter's processes, and that only "another signal" may leave them running or a folder open.
+
+**What it did:** it ended at the second SIGINT and printed nothing. The daemon ran on, and the modes let any user read the input.
+```text
+755 run4
+755 run4/private
+644 run4/private/work/in/scan.dcm
+State:	S (sleeping)
+```
+
+### Bug 5: UTF-16 text with other letters is said to contain a marker
+```sh
+echo 'さとう' > name.dcm
+echo '{"markers": ["さとう"], "release": [{"pattern": "*", "mode": "0640"}]}' > name.json
+airlock --policy name.json --input name.dcm --into run5 sh -c '
+  printf ふとう > out/utf8.txt; iconv -f UTF-8 -t UTF-16 out/utf8.txt > out/utf16.txt'
+```
+**Right answer:** both files are released, with exit code 0. They hold the word ふとう ("wharf"), and not the name さとう (Sato). README.md ignores ASCII case, but さ (U+3055) and ふ (U+3075) aren't ASCII, and neither is a case of the other.
+
+**What it did:** it released utf8.txt, and exited with 1.
+```text
+withheld file   0600 "out/utf16.txt": it contains the marker "さとう"
+```
+
+### Bug 6: an input that couldn't be unpacked is said to contain no marker
+```sh
+(seq 1000; echo 'DOE^JANE'; seq 1000) | xz > scan.xz
+airlock --policy policy.json --input scan.xz --into run6 cp in/scan.xz out/
+```
+**Right answer:** the copy is withheld, and any warning says that the input couldn't be searched. NOTES.md has these two warnings for "an input with no marker" and "a marker in no input", and this input has the marker.
+
+**What it did:** both warnings are false, and the first contradicts the line above it. The exit code, 1, is right.
+```text
+withheld file   0600 "out/scan.xz": it uses unsupported compression
+warning: "in/scan.xz" contains no marker, so a copy of it wouldn't be noticed
+warning: no input contains the marker "DOE^JANE"
+```
+
+### More gaps, for the owner to decide
+NOTES.md has a rule for each of these, but each holds back a clean result.
+
+8. **A sound tar from Go is "unsafe to unpack" if its top folder's name has no ASCII in it.** For `снимки/a.png` or `画像/a.png`, Go's archive/tar puts the real name in a pax record, and leaves `/a.png` in the old header. `tar -t` shows only the real name, and so does the report: `it's unsafe to unpack (entry "снимки/a.png")`. The rule is that every name of an entry has to be safe. Should the line at least give the name that isn't?
+9. **An ordinary SIGPIPE can count as a crash.** `bash -c 'sleep 0.3; head -1 <(yes) > out/a'` exited with 3, since `yes` outlived its parent. With another command after `head`, the result was released.
+10. **Plain data that starts like packed data can't be released.** A CSV that starts with `BZh1` "uses unsupported compression", and raw 16-bit pixels that start with 35615 and 8 are "damaged". That should be rare.
+
+### What else was tried, and was right
+- The command line: `--into` and current folders with spaces, newlines or invalid UTF-8, an input through a link, a policy from a pipe or with a byte order mark, odd arguments and time limits, and the converter's environment, descriptors and signals.
+- 33 odd patterns, `max_unpacked_bytes` at and just under a file's size, files dated from 1601 to 9999 on ext4 and tmpfs, and results that root gave to another owner.
+- 9,600 markers in several scripts and every listed encoding, planted across the edges of reads and of gzip members. None was missed.
+- 6,000 nested archives from Go's writers, and 40 from tar and zip with deletion, appending, labels, increments and pipes. The only one withheld is one that `unzip -t` rejects too.
+- 5,000 orphans, threads that outlive the main thread or call exec, Python's process pools, a chain of 30 sessions at the time limit, other programs opening results during the inspection, and low limits on open files and file size.
+- 50,000 inputs, 2,000 rules for 20,000 results, a gzip of a million members, and an archive with 100,000 markers in it each took under 6 s.
