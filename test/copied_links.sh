@@ -89,6 +89,24 @@ withheld link   0777 "out/staff/b.png": its target's mode 0640 is broader than i
 END
 expect_released 'a.png f 640' 'latest.png l 777'
 
+# A copy is narrowed by the rules for each of its target's names, and not by a name with no rule.
+set_policy copy '{"pattern": "*.png", "mode": "0644"}, '"$staff"', {"pattern": "*.csv", "mode": "0660"}'
+expect_exit 1 sh -c 'cd out; mkdir staff; echo y > staff/c.png; ln -s staff/c.png d.png
+  ln staff/c.png e.tmp; ln -s e.tmp f.png; echo z > g.tmp; ln -s g.tmp h.png; echo t > t.csv; ln -s t.csv u.png'
+expect_report <<'END'
+released link   0777 "out/d.png": it's released as a copy of "out/staff/c.png", with the policy's mode 0600
+withheld file   0600 "out/e.tmp": no pattern in the policy matches it
+released link   0777 "out/f.png": it's released as a copy of "out/e.tmp", with the policy's mode 0600
+withheld file   0600 "out/g.tmp": no pattern in the policy matches it
+released link   0777 "out/h.png": it's released as a copy of "out/g.tmp", with the policy's mode 0644
+released folder 0700 "out/staff": it holds released results, so it gets the policy's mode 0700
+released file   0600 "out/staff/c.png" (hard link to "out/e.tmp"): it's listed and has no marker, so it gets the policy's mode 0600
+released file   0600 "out/t.csv": it's listed and has no marker, so it gets the policy's mode 0660
+released link   0777 "out/u.png": it's released as a copy of "out/t.csv", with the policy's mode 0640
+7 released, 0 repaired, 2 withheld
+END
+expect_released 'd.png f 600' 'f.png f 600' 'h.png f 644' 'staff d 700' 'staff/c.png f 600' 't.csv f 660' 'u.png f 640'
+
 set_policy follow "$images"
 expect_exit 2 true
 expect_text errors links
