@@ -98,13 +98,15 @@ spec fn is_clean_file(item: Item) -> Bool {
     and not item.has_writer
 }
 
-// Whether the source is a name of a file that was found, and that nothing is wrong with.
-spec fn is_clean_source(found: [Item], source: Source) -> Bool {
+// Whether the source is a name of a file that was found, that nothing is wrong with, and whose
+// bytes may have this mode under all of its names.
+spec fn may_copy(policy: Policy, found: [Item], source: Source, mode: Permissions) -> Bool {
   any item in found {
     is_clean_file(item)
       and item.names.has(source.name)
       and source.stamp == item.stamp
       and source.checksum == item.checksum
+      and every name in item.names { is_allowed(policy, name, mode) }
   }
 }
 
@@ -291,10 +293,10 @@ pub fn decide(policy: Policy, found: [Item]) -> List<Ruling> {
     }
   }
 
-  // A link is only ever copied from a file that passed its checks.
+  // A link is only ever copied from a file that passed its checks, and within that file's rules.
   claim every ruling in result {
     every decision in ruling.decisions {
-      if decision.verdict is :copied_link(source, _) { is_clean_source(found, source) }
+      if decision.verdict is :copied_link(source, mode) { may_copy(policy, found, source, mode) }
     }
   }
 
@@ -314,7 +316,7 @@ pub fn decide(policy: Policy, found: [Item]) -> List<Ruling> {
     invariant rulings.map(ruling => ruling.item) == in_turn[..at]
     invariant every path, mode in released.files { releases_file(rulings, path, mode) }
     invariant every path, source in sources {
-      result_path(source.name) == path and is_clean_source(found, source)
+      result_path(source.name) == path and may_copy(policy, found, source, 0)
     }
 
     decisions = judge(policy, item, released, sources)
@@ -378,6 +380,26 @@ pub proof fn no_link_leaks(policy: Policy, found: [Item], narrow: Rule) {
           releases_file(decide(policy, found), route.destination(path), mode)
             and (mode & 0o007) == 0
         }
+      }
+    }
+  }
+}
+
+// Nor can they read a copy of a file that any one rule keeps from them, under any of its names.
+pub proof fn no_copy_is_broader(policy: Policy, found: [Item], narrow: Rule, name: Text) {
+  require policy.rules.has(narrow) and (narrow.mode & 0o007) == 0
+  require every item in found {
+    if item.names.has(name) {
+      any twin in item.names {
+        result_path(twin) is some(path) and narrow.pattern.allows(path)
+      }
+    }
+  }
+
+  claim every ruling in decide(policy, found) {
+    every decision in ruling.decisions {
+      if decision.verdict is :copied_link(source, mode) and source.name == name {
+        (mode & 0o007) == 0
       }
     }
   }

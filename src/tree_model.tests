@@ -340,8 +340,8 @@ fn Tree.copied_from(self, name: Str) -> Text? {
   if @rules.links is :copied and land(name, target) is :at(other) { other } else { none }
 }
 
-fn Tree.mode_of_copy(self, name: Str) -> Int {
-  var mode = 0o777
+fn Tree.mode_of_copy(self, name: Str, target: Str) -> Int {
+  var mode = @released_mode(@nodes[target])
   for allowed in @rules.modes_for(name) { mode &= allowed }
   mode
 }
@@ -372,7 +372,7 @@ pub fn Tree.expected_release(self) -> Map<Text, Text> {
       }
       _ if @copied_from(name) is some(other) and @nodes[other].body is :file(filling, packing) => {
         contents = system.decode_file_name(pack(filling, packing))
-        "file {octal(@mode_of_copy(name))} with 1 names: {contents}"
+        "file {octal(@mode_of_copy(name, other))} with 1 names: {contents}"
       }
       :link(target) if land(name, target) is :at(other) => "link to {other}"
       else => panic("it has a fault")
@@ -410,7 +410,7 @@ pub fn Tree.expected_report(self) -> List<Text> {
     if not @is_released(name) {
       lines.push("withheld {subject}: {@faults(name).join("; ")}")
     } else if @copied_from(name) is some(other) {
-      mode = octal(@mode_of_copy(name))
+      mode = octal(@mode_of_copy(name, other))
       lines.push(
         "released {subject}: it's released as a copy of \"{other}\", with the policy's mode {mode}"
       )
