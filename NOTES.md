@@ -1,11 +1,7 @@
 # Notes
 
-## Open questions
-- With `"links": "copy"`, should a narrow rule for a link's target also narrow the copy? The copy gets the mode of the link's name alone, as asked. So with `*.png` at 0644 and `staff/**` at 0600, a link `d.png` to `staff/c.png` releases those bytes at 0644, where `"keep"` leaves them at 0600.
-- Should a link be copied if its target is set-ID, has a marker only in its name, or is elsewhere in the working folder, such as tmp/? For now it's withheld, as it is with `"keep"`.
-
 ## Rules that always hold
-1. Nothing is released with broader permissions than its policy allows. No released name, even a link, reaches a file with broader permissions than that name's rules allow.
+1. Nothing is released with broader permissions than its policy allows. No released name, even a link, reaches a file with broader permissions than that name's rules allow. No file's bytes are released, even as a copy, with a permission that a rule for one of its hard-linked names doesn't give.
 2. A file containing a forbidden marker, in any of the spellings that README.md gives and wherever in the file it lies, at any level of packing, is withheld under all its hard-linked names, and no link is released as a copy of it.
 3. Links leading outside the folder are never followed or released.
 4. A crashed run releases nothing, whether it's the converter that crashes or the wrapper.
@@ -30,7 +26,8 @@
 - A symbolic link needs a rule of its own, and has to lead straight to a file in out/. Links to folders or to other links are withheld. The target's own decision doesn't change.
 - With `"links": "keep"`, a link's target has to be released, and with no permission that any rule for the link's name doesn't give.
 - With `"links": "copy"`, the target has to be released, or withheld only because no pattern lists it. Otherwise the link's line says that it doesn't lead straight to a released file. A link that no pattern lists gets the same line as with `"keep"`.
-- If a copied link has several hard-linked names, each gets a copy of its own, with that name's mode, of the file that it leads to from there.
+- Whether links are kept or copied, one is withheld if its target is set-ID, has a marker in its name, or is outside out/, even in tmp/.
+- If a copied link has several hard-linked names, each gets a copy of its own, of the file that it leads to from there. The rules for the link's other names don't narrow that copy.
 - A folder is released only if something in it is. A finished run always makes released/, even if it's empty.
 - A file that an unrelated process still has open for writing is withheld, where the disk can tell.
 - A marker's capitals and small letters are both Unicode's full forms and those made a character at a time, so `Größe` is found as `GRÖSSE` and as `GRÖßE`.

@@ -61,7 +61,7 @@ With `"links": "copy"`, released/ holds no symbolic link, so it can be passed on
 ```text
 released link   0777 "out/latest.png": it's released as a copy of "out/v1.png", with the policy's mode 0640
 ```
-- The copy gets the mode that the policy gives the link's name, whether the target's is broader or narrower. Each copy takes as much room as its target.
+- The copy gets only the permissions given by every rule for the link's name and for each of the target's hard-linked names. A name that no pattern lists takes nothing away. Each copy takes as much room as its target.
 - The target has to be in out/, but needn't match a pattern. Its own decision doesn't change, so a scratch file is still withheld, and the exit code is then 1.
 - A link is withheld if its target is withheld for any other reason, such as a marker or a fault. So is a link to a folder, to another link or to nothing.
 
@@ -87,7 +87,7 @@ A run inspects the working folder, decides whether to approve or withhold each n
 Proved of the decisions:
 - Every name that was found gets one decision, and each refusal has a reason.
 - A file, a link or a copy is approved only if a rule lists it. A set-ID file, a pipe, a socket or a device is never approved.
-- A file's mode is within every rule for each of its names. A copy's mode is within every rule for the link's name, but may be broader than its target's.
+- A file's mode is within every rule for each of its names. A copy's mode is within every rule for the link's name, and for each name that was found for its target.
 - A file in which a marker or a packing fault was found is withheld under every name that was found for it. So is a link with a marker found in its target, and any name with one found in its path.
 - A file that has more hard links than were found isn't opened, and is withheld.
 - A link is approved as a link only if the policy keeps links, and it leads to an approved file whose mode is within every rule for the link's own name.
@@ -95,7 +95,7 @@ Proved of the decisions:
 - A listed regular file is approved if it has none of those problems, and no marker in its path.
 - A file that was recognized as packed is searched, and the markers and fault that the search returns are recorded for it. The search changes no file.
 
-In these rules, where a link leads is worked out from its text. It's proved that a link with an absolute target is never approved. That Linux would reach the same file, and so that no approved link climbs out of out/, is only tested. So is approving good links, copies and folders, and giving a file all of the mode that its rules allow.
+In these rules, where a link leads is worked out from its text. It's proved that a link with an absolute target is never approved. That Linux would reach the same file, and so that no approved link climbs out of out/, is only tested. So is approving good links, copies and folders, and giving a file or a copy all of the mode that its rules allow.
 
 Proved of the order of a run:
 - If a run has made and opened the `--into` folder, and then says that it couldn't be set up, it has taken the step that removes that folder. That step is never taken unless this run made the folder, or once the converter has started. What it removes is only tested, as is removing a folder that was made but couldn't be synced or opened.

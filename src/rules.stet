@@ -110,6 +110,13 @@ spec fn may_copy(policy: Policy, found: [Item], source: Source, mode: Permission
   }
 }
 
+proof fn may_narrow_copy(policy: Policy, found: [Item], original: Original, mode: Permissions) {
+  claim if may_copy(policy, found, original.source, original.mode)
+      and modes.is_within(mode, original.mode) {
+    may_copy(policy, found, original.source, mode)
+  }
+}
+
 spec fn is_listed(policy: Policy, path: Str) -> Bool {
   any rule in policy.rules { rule.pattern.allows(path) }
 }
@@ -175,14 +182,17 @@ fn Released.add(edit self, decision: Decision) {
   }
 }
 
-// The files that a link may be released as a copy of, by their paths.
-type Sources = Map<Text, Source>
+// A file that a link may be released as a copy of, and the mode that suits all of its names.
+data Original { source: Source, mode: Permissions }
+
+// Those files, by their paths.
+type Originals = Map<Text, Original>
 
 // A link's target needs no rule of its own, but it has to pass every other check.
-fn add_source(edit sources: Sources, item: Item, decision: Decision) {
+fn add_original(edit originals: Originals, item: Item, mode: Permissions, decision: Decision) {
   if item.kind is :file and decision.verdict is :file(_) | :withheld([:unlisted]) {
     path = result_path(decision.name) else panic("only results are matched with the rules")
-    sources[path] = item.as_source(decision.name)
+    originals[path] = Original { source: item.as_source(decision.name), mode }
   }
 }
 
@@ -192,7 +202,7 @@ fn verdict_for(
   name: Str,
   mode: Permissions,
   released: Released,
-  sources: Sources,
+  originals: Originals,
 ) -> Verdict {
   var reasons = objections(policy, item, name)
   path = result_path(name) else return :withheld(reasons)
@@ -205,8 +215,10 @@ fn verdict_for(
     }
     :link(target) => match links.read_target(target, links.depth_of(path)) {
       :inside(route) if policy.copies_links and policy.mode_for(path) is some(allowed) => {
-        if sources.get(route.destination(path)) is some(source) {
-          if reasons.is_empty() { return :copied_link(source, allowed) }
+        if originals.get(route.destination(path)) is some(original) {
+          if reasons.is_empty() {
+            return :copied_link(original.source, allowed & original.mode)
+          }
         } else {
           reasons.push(:target_not_released)
         }
@@ -236,8 +248,15 @@ fn verdict_for(
   :withheld(reasons)
 }
 
-fn judge(policy: Policy, item: Item, released: Released, sources: Sources) -> List<Decision> {
-  proved require every path, source in sources { result_path(source.name) == path }
+fn judge(
+  policy: Policy,
+  item: Item,
+  mode: Permissions,
+  released: Released,
+  originals: Originals,
+) -> List<Decision> {
+  proved require every name in item.names { is_allowed(policy, name, mode) }
+  proved require every path, original in originals { result_path(original.source.name) == path }
   claim result.map(decision => decision.name) == item.names
   claim every decision in result { is_safe(policy, item, decision) }
   claim every decision in result {
@@ -248,8 +267,10 @@ fn judge(policy: Policy, item: Item, released: Released, sources: Sources) -> Li
   }
 
   claim every decision in result {
-    if decision.verdict is :copied_link(source, _) {
-      any _, known in sources { known == source }
+    if decision.verdict is :copied_link(source, given) {
+      any _, original in originals {
+        original.source == source and modes.is_within(given, original.mode)
+      }
     }
   }
 
@@ -257,10 +278,9 @@ fn judge(policy: Policy, item: Item, released: Released, sources: Sources) -> Li
     if item.kind is :file and decision.verdict is :withheld([:unlisted]) { is_clean_file(item) }
   }
 
-  mode = shared_mode(policy, item.names)
   item.names.map(name => Decision {
     name,
-    verdict: verdict_for(policy, item, name, mode, released, sources),
+    verdict: verdict_for(policy, item, name, mode, released, originals),
   })
 }
 
@@ -311,18 +331,32 @@ pub fn decide(policy: Policy, found: [Item]) -> List<Ruling> {
   }
 
   in_turn = found.sorted_by(item => turn(item.kind))
-  var rulings = List<Ruling>(), released = Released {}, sources: Sources = Map()
+  var rulings = List<Ruling>(), released = Released {}, originals: Originals = Map()
   for at, item in in_turn {
     invariant rulings.map(ruling => ruling.item) == in_turn[..at]
     invariant every path, mode in released.files { releases_file(rulings, path, mode) }
-    invariant every path, source in sources {
-      result_path(source.name) == path and may_copy(policy, found, source, 0)
+    invariant every path, original in originals {
+      result_path(original.source.name) == path
+        and may_copy(policy, found, original.source, original.mode)
     }
 
-    decisions = judge(policy, item, released, sources)
+    shared = shared_mode(policy, item.names)
+    decisions = judge(policy, item, shared, released, originals)
+    prove every decision in decisions {
+      if decision.verdict is :copied_link(source, mode) { may_copy(policy, found, source, mode) }
+    } by {
+      if decision.verdict is :copied_link(_, mode) {
+        prove every _, original in originals {
+          if modes.is_within(mode, original.mode) { may_copy(policy, found, original.source, mode) }
+        } by {
+          may_narrow_copy(policy, found, original, mode)
+        }
+      }
+    }
+
     for decision in decisions {
       released.add(decision)
-      if policy.copies_links { add_source(edit sources, item, decision) }
+      if policy.copies_links { add_original(edit originals, item, shared, decision) }
     }
 
     rulings.push(Ruling { item, decisions })

@@ -105,11 +105,12 @@ fn copy_of(name: Str, mode: Permissions) -> Verdict {
   :copied_link(file(name).as_source(name), mode)
 }
 
-test "a copied link gets the mode of its own name, and its target's decision doesn't change" {
-  target = file(each("out/a.png", "out/a.csv", "out/a.tmp"))
-  name = target.names[0]
+test "a copied link's mode suits its own name and its target, whose decision doesn't change" {
+  (name, mode): (Str, Permissions) =
+    each(("out/a.png", 0o640), ("out/a.csv", 0o660), ("out/a.tmp", 0o660))
+  target = file(name)
   found = verdicts([link("out/latest.csv", name.trim_prefix("out/")), target], copies_links: true)
-  expect found["out/latest.csv"] == copy_of(name, 0o660)
+  expect found["out/latest.csv"] == copy_of(name, mode)
   expect found[name] == verdict_on(target)
 }
 
