@@ -252,6 +252,52 @@ test "a marker in small letters is noticed in the input, and in Latin-1 in the l
   })
 }
 
+test "a marker in JSON's escapes withholds a result" {
+  on_machine(() => {
+    scenarios.write_file("scan.dcm", `MÜLLER^ZOË 𠮷田 ID7\ID8 pixels`)
+    scenarios.write_file(
+      "policy.json",
+      `{"markers": ["MÜLLER^ZOË", "𠮷田", "ID7\\ID8"], "release": [{"pattern": "*", "mode": "0640"}]}`,
+    )
+    patient = `{"PatientName": "M\u00dcLLER^ZO\u00cb"}`
+    result = run_only(0, work => {
+      work.save("out/a.json", patient, mode: 0o600)
+      work.save("out/b.json", `["M\u00FCller^Zo\u00EB"]`, mode: 0o600)
+      work.save("out/c.json.gz", gzipped(patient), mode: 0o600)
+      work.save("out/d.json", `"\ud842\udfb7\u7530"`, mode: 0o600)
+      work.save("out/e.json", `"ID7\\ID8"`, mode: 0o600)
+      work.save("out/f.json", `["M\u00d6LLER^ZO\u00cb", "\ud842\udfb8\u7530"]`, mode: 0o600)
+      work.save(`out/M\u00dcLLER^ZO\u00cb.json`, "x", mode: 0o600)
+    })
+
+    expect result.stdout.lines() == [
+      `withheld file   0600 "out/M\\u00dcLLER^ZO\\u00cb.json": its path has the marker "MÜLLER^ZOË"`,
+      `withheld file   0600 "out/a.json": it contains the marker "MÜLLER^ZOË"`,
+      `withheld file   0600 "out/b.json": it contains the marker "MÜLLER^ZOË"`,
+      `withheld file   0600 "out/c.json.gz": it contains the marker "MÜLLER^ZOË"`,
+      `withheld file   0600 "out/d.json": it contains the marker "𠮷田"`,
+      `withheld file   0600 "out/e.json": it contains the marker "ID7\\ID8"`,
+      `released file   0600 "out/f.json": it's listed and has no marker, so it gets the policy's mode 0640`,
+      "1 released, 0 repaired, 6 withheld",
+    ]
+    expect result.exit_code == 1
+  })
+}
+
+test "a marker in JSON's escapes is noticed in the input and in the log" {
+  on_machine(() => {
+    patient = `{"PatientName": "M\u00dcLLER"}`
+    scenarios.write_file("scan.dcm", patient)
+    scenarios.write_file("policy.json", policy_text.replace("DOE", "müller"))
+    result = run_converter(0, _ => io.open_to_write("run/private/converter.log").add(patient))
+    expect result.stdout.lines()[1..] == [
+      `warning: the converter printed the marker "müller"`,
+      "1 released, 0 repaired, 0 withheld",
+    ]
+    expect result.exit_code == 0
+  })
+}
+
 test "compressed files are searched wherever they are, and so is a compressed input" {
   on_machine(() => {
     scenarios.write_file("scan.dcm", gzipped("DOE") + each(zeros(1), [1]))
