@@ -1,3 +1,5 @@
+import json
+
 fn markers_of(take all: List<Marker>) -> Markers { Markers.new(all) else panic("they're small") }
 
 test "a marker is found in either case, and in UTF-16" {
@@ -33,6 +35,32 @@ test "the longest spelling is found wherever it's split" {
   scan.add(bytes[..cut])
   scan.add(bytes[cut..])
   expect scan.found() == ["Doe"]
+}
+
+// The library's reader judges what the escapes mean.
+test "any marker is found in plain ASCII JSON, wherever that's split" (drawn: Text, place: Size) {
+  marker = "{drawn}{each(`"`, `\`, "é", "田", "𠮷")}"
+  var written = ""
+  for character in marker.chars {
+    if character is '"' | '\\' { written.push('\\') }
+    text = "{character}"
+    if text.is_ascii() {
+      written.add(text)
+    } else {
+      for unit in text.to_utf16() { written.add(`\u` + Int(unit).hex(4).upper_ascii()) }
+    }
+  }
+
+  if not marker.bytes.any(byte => byte < ' ') {
+    expect json.decode<Text>("\"{written}\"") == marker
+  }
+
+  markers = markers_of([marker])
+  cut = place % written.size
+  var scan = markers.start_scan()
+  scan.add(written.bytes[..cut])
+  scan.add(written.bytes[cut..])
+  expect scan.found() == [marker]
 }
 
 // With so few letters, generated markers often occur and overlap.
