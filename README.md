@@ -49,7 +49,7 @@ The report also warns of careless acts, such as removing an input, or leaving a 
 A signal, a panic (101) or a lack of memory (102) ends it with another code. released/ is then whole or absent.
 
 ## The policy
-- `markers` are the strings that nothing released may have in its contents, its path or its link's target. Each is looked for as written, in capitals and in small letters, and each of those in UTF-8, in UTF-16 and UTF-32 of either byte order, and in Latin-1 if all its characters fit. ASCII case is ignored. Other spellings are missed unless they're listed too: another mix of cases beyond ASCII (`Émile^Zoë` for the marker `ÉMILE^ZOË`), or an accent that's written as a character of its own.
+- `markers` are the strings that nothing released may have in its contents, its path or its link's target. Each is looked for as written, in capitals and in small letters, and each of those in UTF-8, in UTF-16 and UTF-32 of either byte order, in Latin-1 if all its characters fit, and as plain ASCII JSON. In that, every character beyond ASCII is `\u` and four hex digits, or a surrogate pair of those, and `"` and `\` have a backslash before them, as in `M\u00dcLLER`. ASCII case is ignored, in hex digits too. Other spellings are missed unless they're listed too: another mix of cases beyond ASCII (`Émile^Zoë` for the marker `ÉMILE^ZOË`), an accent that's written as a character of its own, or other escapes. Those include JSON's `\/`, `\n` and `\u005e`, JSON that escapes only some of those characters or escapes them twice, and `%5E`.
 - `release` lists what may be released from out/, and the mode that it gets. A pattern with no slash matches a name at any depth, `./a.png` matches only at the top, and `staff/**` matches all of a folder. Where several rules apply, even through different hard links, a file gets only the permissions that they all give. A symbolic link that's kept as a link is withheld if its target gets more than the link's own rules give. Patterns start inside out/, so one that begins with `out/` is refused, and `./out/**` means a folder named out among the results. A pattern that matches nothing but folders gets a warning, and a withheld name counts as a match.
 - `folder_mode` is the mode of released folders. It's 0700 by default.
 - `max_unpacked_bytes` is the most that decompressing one file may yield, added up over all its levels. It's a positive whole number, and 10000000000 by default.

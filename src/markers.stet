@@ -56,10 +56,27 @@ fn encodings(text: Str) -> List<List<u8>> {
     utf32_be.put_be32(code)
   }
 
-  var all: List<List<u8>> = [text.bytes, utf16_le, utf16_be, utf32_le, utf32_be]
+  var all: List<List<u8>> = [text.bytes, utf16_le, utf16_be, utf32_le, utf32_be, json_escaped(text)]
   latin1 = codes.filter_map(code => u8.of(code))
   if latin1.size == codes.size { all.push(latin1) }
   all
+}
+
+// The text as it's written inside a string of plain ASCII JSON, but with its control characters
+// left as they are.
+fn json_escaped(text: Str) -> List<u8> {
+  var bytes = List<u8>()
+  for unit in text.to_utf16() {
+    if unit >= 0x80 {
+      bytes.extend(`\u` + Int(unit).hex(4))
+    } else {
+      byte = u8(unit)
+      if byte is '"' | '\\' { bytes.push('\\') }
+      bytes.push(byte)
+    }
+  }
+
+  bytes
 }
 
 // Returns the markers in a path or a link's target. As text, those have escapes in place of bytes
