@@ -93,6 +93,19 @@ for signal in HUP INT QUIT TERM; do
   is_gone "$(cat run/private/work/tmp/pid)" || fail "SIG$signal left a daemon running"
 done
 
+# So it does if Ctrl-C is pressed again while the converter is tidying up.
+start_run 'trap "sleep 1; exit 1" TERM; chmod -R a+rX ../..; setsid sleep 20 & echo $! > tmp/pid; wait'
+kill -INT "$wrapper"
+sleep 0.5
+kill -INT "$wrapper" 2> /dev/null || true
+code=0
+wait "$wrapper" 2> /dev/null || code=$?
+[ "$(stat -c %a run run/private)" = $'700\n700' ] || fail "a second Ctrl-C left the folders open"
+is_gone "$(cat run/private/work/tmp/pid)" || fail "a second Ctrl-C left a daemon running"
+[ "$code" = 130 ] || fail "a second Ctrl-C gave exit code $code"
+expect_text errors 'opened the private folder'
+expect_nothing_released
+
 # A second run can't use the same folder, and a writer that the converter didn't start is noticed.
 start_run 'touch out/a.png out/b.png; echo $$ > tmp/pid; while [ -e tmp/pid ]; do sleep 0.05; done'
 code=0
