@@ -11,6 +11,7 @@
 8. A file that's recognized as packed is released, or copied for a link, only if all of it, at every level, was read and had no marker and no fault.
 9. Checking an archive never follows its links, or writes anything outside private/.
 10. With `"links": "copy"`, released/ holds no symbolic link, and each copy has exactly its target's bytes.
+11. Pressing Ctrl-C again never leaves more running, or more open, than pressing it once.
 
 ## Other rules
 - Closed means closed to other users. There's no sandbox, and neither the folders above `--into` nor temporary files that have gone are watched.
@@ -19,7 +20,7 @@
 - A run has crashed if the converter, or any of its processes that outlives its parent, ends with anything but exit code 0. The rest are then killed, and nothing is inspected or reported but the cause. A failed helper that its parent ignores isn't a crash.
 - A run is refused if anything changes private/ or the `--into` folder themselves while the converter runs: their mode, owner, ACLs, name or entries, even if the change is harmless or is put back. A folder that was left open gets its mode and owner back.
 - The `--into` folder is 0700 until just before the release, when it gets 0755 less the caller's mask. After a crashed or refused run it stays closed, with whatever the converter put there, even a folder named released/. So trust the exit code, and not that name.
-- SIGINT, SIGQUIT, SIGTERM and SIGHUP stop the converter's processes. If another signal, such as SIGKILL, ends the wrapper, the converter is killed, but its own children may run on, and a folder that it opened stays open.
+- SIGINT, SIGQUIT, SIGTERM and SIGHUP stop the converter's processes and close any folder that it opened, and the wrapper then says why nothing was released and ends by that signal. Any SIGINTs that follow change nothing. If that cleanup is stuck, one of the other three ends it after 10 s. If another signal, such as SIGKILL, ends the wrapper, the converter is killed, but its own children may run on, and a folder that it opened stays open.
 - The converter has no standard input, terminal, core dumps or `XDG_` variables. Paths in its arguments start from its working folder.
 - Its standard output and error are one pipe, which is copied to converter.log. If that can't be written, the converter is stopped and nothing is released.
 - Any mode is harmless and is replaced, except set-user-ID or set-group-ID on a file.

@@ -46,7 +46,7 @@ The report also warns of careless acts, such as removing an input, or leaving a 
 | 3 | The converter didn't start, failed, timed out, opened or changed private/ or the `--into` folder, even for a moment, or wrote beside its working folder. Nothing was released. |
 | 4 | Inspecting, writing the log or the report, or releasing failed. Nothing was released, whatever the report says, unless the message says that the release may not have been saved. |
 
-A signal, a panic (101) or a lack of memory (102) ends it with another code. released/ is then whole or absent.
+A signal, a panic (101) or a lack of memory (102) ends it with another code. released/ is then whole or absent. Ctrl-C gives the converter two seconds to stop, kills what's left and closes the folders. Pressing it again doesn't cut that short.
 
 ## The policy
 - `markers` are the strings that nothing released may have in its contents, its path or its link's target. Each is looked for as written, in capitals and in small letters, and each of those in UTF-8, in UTF-16 and UTF-32 of either byte order, in Latin-1 if all its characters fit, and as plain ASCII JSON. In that, every character beyond ASCII is `\u` and four hex digits, or a surrogate pair of those, and `"` and `\` have a backslash before them, as in `M\u00dcLLER`. ASCII case is ignored, in hex digits too. Other spellings are missed unless they're listed too: another mix of cases beyond ASCII (`Émile^Zoë` for the marker `ÉMILE^ZOË`), an accent that's written as a character of its own, or other escapes. Those include JSON's `\/`, `\n` and `\u005e`, JSON that escapes only some of those characters or escapes them twice, and `%5E`.
@@ -115,7 +115,7 @@ Checked on every run:
 - private/ and the `--into` folder have no new access, owner or entries, and their status change times haven't moved. That relies on the disk to keep those times.
 - Each file, including a copied link's target, is scanned again as it's copied, and the copy of a packed one is searched at every level. One that has a marker or a fault by then, or another size, time or checksum, stops the whole release. The checksum is xxHash, which a hostile program could match.
 
-Only tested: finding the names, finding the markers in files, paths and links' targets, recognizing packed data, reading all of it and finding its faults, reading the policy and matching its patterns, that every process is waited for, that those checks notice what they should, the warnings, and the exit codes.
+Only tested: finding the names, finding the markers in files, paths and links' targets, recognizing packed data, reading all of it and finding its faults, reading the policy and matching its patterns, that every process is waited for, what signals do, that those checks notice what they should, the warnings, and the exit codes.
 - The whole program runs on a simulated machine, on generated trees of files, hard links, symbolic links, pipes and modes. released/ and the report are compared with a plain model's (src/tree_model.tests).
 - Nested archives are generated with Python's libraries, and their reports are compared with a plain model's. They're also cut and garbled, and zlib judges the damaged DEFLATE (test/archives.py).
 - Each call to the disk in the setup and after the run is made to fail in turn, and the power is cut at each step of the release.

@@ -106,3 +106,11 @@ for names in ["INT", "INT,QUIT,TERM,HUP"]:
     Path(names, "private/work/tmp/ready").unlink()
     process.communicate()
     assert process.returncode == 0, names
+
+# Once the converter has ended, a Ctrl-C needn't wait for the inspection.
+process = start("inspection", [], f"truncate -s 20G tmp/holes; {READY}")
+time.sleep(0.5)
+process.send_signal(SIGINT)
+process.communicate()
+assert process.returncode == -SIGINT and os.listdir("inspection") == ["private"]
+os.remove("inspection/private/work/tmp/holes")
