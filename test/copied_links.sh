@@ -107,6 +107,50 @@ released link   0777 "out/u.png": it's released as a copy of "out/t.csv", with t
 END
 expect_released 'd.png f 600' 'f.png f 600' 'h.png f 644' 'staff d 700' 'staff/c.png f 600' 't.csv f 660' 'u.png f 640'
 
+# A link may get into out/ by the working folder's full path, or by stepping up to that folder.
+converter='w=$(pwd -P); mkdir out/s; echo 1 > out/v1.png; cp in/a.dcm out/m.png
+  ln -s "$w/out/v1.png" out/a.png; ln -s ../out/v1.png out/b.png; ln -s ../../out/v1.png out/s/c.png
+  ln -s "$w/out/m.png" out/d.png; ln -s "$w/in/a.dcm" out/e.png; ln -s /out/v1.png out/f.png
+  ln -s ../../work/out/v1.png out/g.png; ln -s "$w/output/v1.png" out/h.png; ln -s ../out/gone.png out/i.png'
+set_policy copy "$images"
+expect_exit 1 sh -c "$converter"
+expect_report <<'END'
+released link   0777 "out/a.png": it's released as a copy of "out/v1.png", with the policy's mode 0640
+released link   0777 "out/b.png": it's released as a copy of "out/v1.png", with the policy's mode 0640
+withheld link   0777 "out/d.png": it doesn't lead straight to a released file
+withheld link   0777 "out/e.png": it leads outside out/
+withheld link   0777 "out/f.png": it leads outside out/
+withheld link   0777 "out/g.png": it leads outside out/
+withheld link   0777 "out/h.png": it leads outside out/
+withheld link   0777 "out/i.png": it doesn't lead straight to a released file
+withheld file   0600 "out/m.png": it contains the marker "DOE^JANE"
+released folder 0700 "out/s": it holds released results, so it gets the policy's mode 0700
+released link   0777 "out/s/c.png": it's released as a copy of "out/v1.png", with the policy's mode 0640
+released file   0600 "out/v1.png": it's listed and has no marker, so it gets the policy's mode 0640
+5 released, 0 repaired, 7 withheld
+END
+expect_released 'a.png f 640' 'b.png f 640' 's d 700' 's/c.png f 640' 'v1.png f 640'
+for name in a.png b.png s/c.png; do expect_copy $name v1.png; done
+
+set_policy keep "$images"
+expect_exit 1 sh -c "$converter"
+expect_report <<'END'
+withheld link   0777 "out/a.png": it wouldn't lead to its target after the release
+withheld link   0777 "out/b.png": it wouldn't lead to its target after the release
+withheld link   0777 "out/d.png": it doesn't lead straight to a released file
+withheld link   0777 "out/e.png": it leads outside out/
+withheld link   0777 "out/f.png": it leads outside out/
+withheld link   0777 "out/g.png": it leads outside out/
+withheld link   0777 "out/h.png": it leads outside out/
+withheld link   0777 "out/i.png": it doesn't lead straight to a released file
+withheld file   0600 "out/m.png": it contains the marker "DOE^JANE"
+withheld folder 0700 "out/s": nothing in it is released
+withheld link   0777 "out/s/c.png": it wouldn't lead to its target after the release
+released file   0600 "out/v1.png": it's listed and has no marker, so it gets the policy's mode 0640
+1 released, 0 repaired, 11 withheld
+END
+expect_released 'v1.png f 640'
+
 set_policy follow "$images"
 expect_exit 2 true
 expect_text errors links
