@@ -4,7 +4,7 @@ import file_details
 import server/scenarios { CommandResult, main_host, start_command }
 import ./modes { Mode }
 import ./packing { gzipped, zeros }
-import ./tree_model { Entry, LeftMode, Name, Place, Rules, Tree }
+import ./tree_model { Entry, LeftMode, Name, Place, Rules, Spelling, Tree }
 
 with scenarios
 
@@ -633,6 +633,18 @@ test "whatever the links lead to, their copies are the model's" (
   rules = Rules { ..drawn, links: :copied }
   entries = linked.flat_map(((target, place, name)) => {
     [target, Entry { place, name, thing: :link(0) }].map(entry => copy entry)
+  })
+
+  check_tree(Tree.new(rules, entries, []), rules)
+}
+
+// Here each link's target is spelled in some way, and links may be kept.
+test "however the links are spelled, what becomes of them is the model's" (
+  rules: Rules,
+  linked: List<(Entry, Place, Name, Spelling)>,
+) {
+  entries = linked.flat_map(((target, place, name, spelling)) => {
+    [target, Entry { place, name, thing: :spelled_link(0, spelling) }].map(entry => copy entry)
   })
 
   check_tree(Tree.new(rules, entries, []), rules)

@@ -72,7 +72,16 @@ pub table RuleMode | bits: Int {
 }
 
 // How a symbolic link's target is written.
-pub type Spelling = plain | dotted | roundabout | from_above | absolute
+pub type Spelling =
+  | plain
+  | dotted
+  | roundabout
+  | from_above
+  | absolute
+  | from_further_above
+  | absolute_twice
+
+const work_path = "/here/run/private/work"
 
 // A u8 picks one of the names that exist by then.
 pub type Thing =
@@ -211,7 +220,9 @@ fn spell(folder: Str, name: Str, spelling: Spelling) -> Text {
     :dotted => "./" + plain.replace("/", "//./")
     :roundabout => "a.png/../{plain}"
     :from_above => from_above
-    :absolute => "/here/run/private/work/{name}"
+    :absolute => "{work_path}/{name}"
+    :from_further_above => "../".repeat(depth + 2) + "work/{name}"
+    :absolute_twice => "{work_path}/out/../{name}"
   }
 }
 
@@ -258,10 +269,21 @@ fn Tree.names_of(self, node: Node) -> List<Text> {
 
 type Landing = at(name: Text) | outside | unknown
 
-// Walks a link's target a step at a time.
+// What follows the way into out/, if the target takes one of the two that are accepted.
+fn after_way_in(name: Str, target: Str) -> Text? {
+  if target.starts_with("/") { return try target.strip_prefix("{work_path}/out/") }
+  steps = target.split('/').filter(step => step != "" and step != ".").join("/")
+  try "{steps}/".strip_prefix("../".repeat(name.count("/")) + "out/")
+}
+
 fn land(name: Str, target: Str) -> Landing {
-  if target.starts_with("/") { return :outside }
-  var position = name.cut_last('/').0.split('/').list(), has_gone_down = false
+  if after_way_in(name, target) is some(rest) { return walk("out", rest) }
+  if target.starts_with("/") { :outside } else { walk(name.cut_last('/').0, target) }
+}
+
+// Walks a link's target a step at a time.
+fn walk(folder: Str, target: Str) -> Landing {
+  var position = folder.split('/').list(), has_gone_down = false
   for step in target.split('/') {
     if step == ".." {
       if has_gone_down { return :unknown }
@@ -319,6 +341,10 @@ fn Tree.faults(self, name: Str) -> List<Text> {
         reached = @released_mode(@nodes[other])
         if @rules.modes_for(name).any(allowed => (reached | allowed) != allowed) {
           faults.push("its target's mode {octal(reached)} is broader than its own rules allow")
+        }
+
+        if faults.is_empty() and after_way_in(name, text) is not none {
+          faults.push("it wouldn't lead to its target after the release")
         }
       }
     }

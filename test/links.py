@@ -7,42 +7,68 @@ import subprocess
 from pathlib import Path
 
 STEPS = ["..", ".", "", "a.png", "d", "alias", "out"]
-TARGETS = ["/".join(steps) for size in range(1, 5) for steps in itertools.product(STEPS, repeat=size)]
-LINKS = {f"{folder}{at}.link": target for folder in ["", "d/"] for at, target in enumerate(TARGETS) if target}
+SHORT = ["/".join(steps) for size in range(1, 5) for steps in itertools.product(STEPS, repeat=size)]
 
-tree = Path("tree")
-(tree / "d").mkdir(parents=True)
-for name in ["a.png", "d/a.png"]:
-    (tree / name).write_text(name)
-os.symlink("d", tree / "alias")
-for name, target in LINKS.items():
-    os.symlink(target, tree / name)
-
+# The runs are made through a link, in a folder whose real path has the marker and isn't UTF-8.
+REAL = Path(os.fsdecode(b"DOE\xff")).resolve()
+REAL.mkdir()
+os.symlink(REAL, "runs")
 Path("a.dcm").write_text("DOE")
 
 
 def run(links):
+    """Returns the working folder, the release and each link's target."""
+    work = REAL / links / "private/work"
+    starts = [f"{work}/", f"{work}", f"{Path.cwd()}/runs/{links}/private/work/", "../out/", "../../out/"]
+    targets = SHORT + [start + rest for start in starts for rest in SHORT if rest.count("/") < 3]
+    made = {f"{folder}{at}.link": target for folder in ["", "d/"] for at, target in enumerate(targets) if target}
+
+    tree = Path(links)
+    (tree / "d").mkdir(parents=True)
+    for name in ["a.png", "d/a.png"]:
+        (tree / name).write_text(name)
+    os.symlink("d", tree / "alias")
+    for name, target in made.items():
+        os.symlink(target, tree / name)
+
     policy = {"markers": ["DOE"], "release": [{"pattern": "*", "mode": "0600"}], "links": links}
     Path("policy.json").write_text(json.dumps(policy))
-    options = ["--policy", "policy.json", "--input", "a.dcm", "--into", links]
+    options = ["--policy", "policy.json", "--input", "a.dcm", "--into", f"runs/{links}"]
     converter = ["cp", "-a", f"{tree.resolve()}/.", "out"]
     assert subprocess.run([os.environ["PROGRAM"], *options, *converter], stdout=subprocess.DEVNULL).returncode == 1
+    return work, REAL / links / "released", made
 
 
-run("keep")
-run("copy")
-assert not any(path.is_symlink() for path in Path("copy/released").rglob("*"))
+def steps_of(path):
+    return [step for step in path.split("/") if step not in ["", "."]]
 
-for name, target in LINKS.items():
-    original = Path("keep/private/work/out", name)
-    released, copied = Path("keep/released", name), Path("copy/released", name)
-    steps = [step for step in target.split("/") if step not in ["", "."]]
-    goes_straight = (
-        not target.startswith("/")
-        and not {"alias", "out"} & set(steps)
-        and ".." not in itertools.dropwhile(lambda step: step == "..", steps)
-    )
-    assert released.is_symlink() == (goes_straight and original.is_file()), f"{name} -> {target}"
-    assert copied.exists() == released.is_symlink(), f"{name} -> {target}"
-    if released.is_symlink():
-        assert released.read_text() == copied.read_text() == original.read_text(), f"{name} -> {target}"
+
+def only_descends(steps):
+    return not {"..", "alias"} & set(steps)
+
+
+def stays_in_out(name, target):
+    steps = steps_of(target)
+    downs = list(itertools.dropwhile(lambda step: step == "..", steps))
+    return not target.startswith("/") and len(steps) - len(downs) <= name.count("/") and only_descends(downs)
+
+
+def comes_into_out(work, name, target):
+    if target.startswith("/"):
+        return target.startswith(f"{work}/out/") and only_descends(steps_of(target.removeprefix(str(work))))
+    way_in = [".."] * (name.count("/") + 1) + ["out"]
+    return steps_of(target)[: len(way_in)] == way_in and only_descends(steps_of(target)[len(way_in) :])
+
+
+for links in ["keep", "copy"]:
+    work, release, made = run(links)
+    for name, target in made.items():
+        original, released, case = work / "out" / name, release / name, (links, name, target)
+        goes_straight = stays_in_out(name, target) or (links == "copy" and comes_into_out(work, name, target))
+        assert os.path.lexists(released) == (goes_straight and original.is_file()), case
+        if os.path.lexists(released):
+            assert released.is_symlink() == (links == "keep"), case
+            assert original.resolve().is_relative_to(work / "out"), case
+            assert released.resolve().is_relative_to(release), case
+            assert released.read_text() == original.read_text(), case
+    assert links == "keep" or not any(path.is_symlink() for path in release.rglob("*"))
