@@ -3,7 +3,7 @@
 ## Rules that always hold
 1. Nothing is released with broader permissions than its policy allows. No released name, even a link, reaches a file with broader permissions than that name's rules allow. No file's bytes are released, even as a copy, with a permission that a rule for one of its hard-linked names doesn't give.
 2. A file containing a forbidden marker, in any of the spellings that README.md gives and wherever in the file it lies, at any level of packing, is withheld under all its hard-linked names, and no link is released as a copy of it.
-3. Links leading outside the folder are never followed or released.
+3. A link that leads outside out/ is never followed, copied or released, and no kept link leads out of released/.
 4. A crashed run releases nothing, whether it's the converter that crashes or the wrapper.
 5. No other user can see a result until its writers have ended and it has been checked.
 6. Everything that a finished converter left in its folder gets a decision, and the report explains it.
@@ -25,6 +25,7 @@
 - Its standard output and error are one pipe, which is copied to converter.log. If that can't be written, the converter is stopped and nothing is released.
 - Any mode is harmless and is replaced, except set-user-ID or set-group-ID on a file.
 - A symbolic link needs a rule of its own, and has to lead straight to a file in out/. Links to folders or to other links are withheld. The target's own decision doesn't change.
+- A link may come into out/ in two ways, and is then judged as if it gave the short way, so a marker in the working folder's own path doesn't count. The full path has to be spelled exactly as the real one, up to and including `/out/`. Steps up to the working folder may have `.` and doubled slashes among them. Every other route that leaves out/ "leads outside out/", even one that comes back, such as `../out/../out/a.png`.
 - With `"links": "keep"`, a link's target has to be released, and with no permission that any rule for the link's name doesn't give.
 - With `"links": "copy"`, the target has to be released, or withheld only because no pattern lists it. Otherwise the link's line says that it doesn't lead straight to a released file. A link that no pattern lists gets the same line as with `"keep"`.
 - Whether links are kept or copied, one is withheld if its target is set-ID, has a marker in its name, or is outside out/, even in tmp/.

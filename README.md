@@ -63,6 +63,7 @@ released link   0777 "out/latest.png": it's released as a copy of "out/v1.png", 
 ```
 - The copy gets only the permissions given by every rule for the link's name and for each of the target's hard-linked names. A name that no pattern lists takes nothing away. Each copy takes as much room as its target.
 - The target has to be in out/, but needn't match a pattern. Its own decision doesn't change, so a scratch file is still withheld, and the exit code is then 1.
+- The link may give the working folder's real full path followed by `/out/`, as `"$PWD/out/v1.png"` does, or step up to that folder and straight back in, as `../out/v1.png` does. With `"keep"` such a link is withheld, because `it wouldn't lead to its target after the release`.
 - A link is withheld if its target is withheld for any other reason, such as a marker or a fault. So is a link to a folder, to another link or to nothing.
 
 ## Packed files
@@ -95,7 +96,7 @@ Proved of the decisions:
 - A listed regular file is approved if it has none of those problems, and no marker in its path.
 - A file that was recognized as packed is searched, and the markers and fault that the search returns are recorded for it. The search changes no file.
 
-In these rules, where a link leads is worked out from its text. It's proved that a link with an absolute target is never approved. That Linux would reach the same file, and so that no approved link climbs out of out/, is only tested. So is approving good links, copies and folders, and giving a file or a copy all of the mode that its rules allow.
+In these rules, where a link leads is worked out from its text. It's proved that a link with an absolute target is never approved as a link, and that it's copied only if the target starts with the working folder's path and `/out/`. Finding that path is only tested, and only what follows it is searched for markers. That Linux would reach the same file, and so that no approved link climbs out of out/, is only tested. So is approving good links, copies and folders, and giving a file or a copy all of the mode that its rules allow.
 
 Proved of the order of a run:
 - If a run has made and opened the `--into` folder, and then says that it couldn't be set up, it has taken the step that removes that folder. That step is never taken unless this run made the folder, or once the converter has started. What it removes is only tested, as is removing a folder that was made but couldn't be synced or opened.

@@ -2,6 +2,7 @@
 import system
 import unix
 import ./findings { Fault, MarkedEntry }
+import ./links { Target }
 import ./markers { Marker }
 import ./modes { Mode }
 
@@ -37,7 +38,7 @@ pub fn Item.as_source(self, name: Str) -> Source {
   Source { name, stamp: @stamp, checksum: @checksum }
 }
 
-pub type Kind = file | link(target: Text) | folder | special(Special)
+pub type Kind = file | link(Target) | folder | special(Special)
 
 pub type Special = pipe | socket | device
 

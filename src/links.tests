@@ -1,6 +1,7 @@
 fn leads_to(path: Str, target: Str) -> Text {
-  match read_target(target, depth_of(path)) {
+  match read_target(Target.new(target, "/work"), depth_of(path)) {
     :inside(route) => route.destination(path)
+    :entering(route) => "(entering) {route.destination(path)}"
     :outside => "(outside)"
     :roundabout => "(roundabout)"
     :folder_only => "(folder only)"
@@ -11,8 +12,25 @@ expect leads_to("latest", "a.png") == "a.png"
 expect leads_to("a/b/latest", "./..//c/./d.png") == "a/c/d.png"
 expect leads_to("a/latest", "../..png") == "..png"
 
-expect leads_to("a/latest", each("/etc/passwd", "../../x", "../../out/a.png", "./../.."))
-  == "(outside)"
+expect leads_to("a/latest", each("/etc/passwd", "../../x", "./../..")) == "(outside)"
+
+expect leads_to("a/latest", each("../../out/b/c.png", "..//.././out/b/c.png", "/work/out//b/c.png"))
+  == "(entering) b/c.png"
+
+expect leads_to("a/latest", "../out/c.png") == "out/c.png"
+
+expect leads_to(
+  "latest",
+  each("../out/../in/a", "../out/../out/a", "/work/out/../out/a", "../in/../out/a"),
+) == "(outside)"
+
+expect leads_to(
+  "latest",
+  each("/out/a", "/work/output/a", "/work/./out/a", "/work/out", "../output/a"),
+) == "(outside)"
+
+expect leads_to("latest", each("../out/a/../b", "/work/out/a/../b")) == "(roundabout)"
+expect leads_to("latest", each("../out", "../out/a/", "/work/out/")) == "(folder only)"
 
 expect leads_to("latest", each("a/../b.png", "a/../../x")) == "(roundabout)"
 expect leads_to("latest", each("a.png/", "a.png/.", "a.png/.//")) == "(folder only)"
@@ -30,7 +48,7 @@ test "a route ends where a walk of the target ends, and that walk never leaves" 
 ) {
   path = each("link", "a/link", "a/b/link")
   target = steps.map(step => step.text).join("/")
-  :inside(route) = read_target(target, depth_of(path)) else return
+  :inside(route) = read_target(:written(target), depth_of(path)) else return
 
   var position = path.split('/').list()
   _ = position.pop()

@@ -129,6 +129,7 @@ fn explain(reason: Reason) -> Text {
     :roundabout_link => "its target has .. after a name, so it may lead outside out/"
     :target_not_released => "it doesn't lead straight to a released file"
     :target_too_broad(mode) => "its target's mode {octal(mode)} is broader than its own rules allow"
+    :breaks_on_release => "it wouldn't lead to its target after the release"
     :holds_nothing_released => "nothing in it is released"
   }
 }

@@ -51,5 +51,5 @@ test "an input is listed only if the converter changed it" {
   expect not report_on([folder, input], given: [folder, input]).has_withheld()
   expect report_on([Item { ..input, mode: 0o644 }], given: [input]).has_withheld()
   expect report_on([Item { ..input, is_linked_outside: true }], given: [input]).has_withheld()
-  expect report_on([Item { ..folder, kind: :link("/") }], given: [folder]).has_withheld()
+  expect report_on([Item { ..folder, kind: :link(:written("/")) }], given: [folder]).has_withheld()
 }

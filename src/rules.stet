@@ -32,6 +32,7 @@ pub type Reason =
   | roundabout_link
   | target_not_released
   | target_too_broad(Permissions)
+  | breaks_on_release
   | holds_nothing_released
 
 // What has to be true of every decision about an item.
@@ -56,7 +57,7 @@ spec fn is_safe(policy: Policy, item: Item, decision: Decision) -> Bool {
         and is_listed(policy, path)
       :copied_link(source, mode) => policy.copies_links
         and item.kind is :link(target)
-        and links.read_target(target, links.depth_of(path)) is :inside(route)
+        and links.read_target(target, links.depth_of(path)).route() is some(route)
         and route.stays_inside(path.bytes.count(byte => byte == '/'))
         and result_path(source.name) is some(reached)
         and reached == route.destination(path)
@@ -213,30 +214,35 @@ fn verdict_for(
       if modes.is_set_id(item.mode) { reasons.push(:set_id) }
       if reasons.is_empty() { return :file(mode) }
     }
-    :link(target) => match links.read_target(target, links.depth_of(path)) {
-      :inside(route) if policy.copies_links and policy.mode_for(path) is some(allowed) => {
-        if originals.get(route.destination(path)) is some(original) {
-          if reasons.is_empty() {
-            return :copied_link(original.source, allowed & original.mode)
+    :link(target) => {
+      reading = links.read_target(target, links.depth_of(path))
+      match reading {
+        :inside(route) | :entering(route)
+            if policy.copies_links and policy.mode_for(path) is some(allowed) => {
+          if originals.get(route.destination(path)) is some(original) {
+            if reasons.is_empty() {
+              return :copied_link(original.source, allowed & original.mode)
+            }
+          } else {
+            reasons.push(:target_not_released)
           }
-        } else {
-          reasons.push(:target_not_released)
         }
-      }
-      :inside(route) => {
-        if released.files.get(route.destination(path)) is some(reached) {
-          if policy.mode_for(path) is some(allowed) and (reached & ~allowed) != 0 {
-            reasons.push(:target_too_broad(reached))
+        :inside(route) | :entering(route) => {
+          if released.files.get(route.destination(path)) is some(reached) {
+            if policy.mode_for(path) is some(allowed) and (reached & ~allowed) != 0 {
+              reasons.push(:target_too_broad(reached))
+            }
+          } else {
+            reasons.push(:target_not_released)
           }
-        } else {
-          reasons.push(:target_not_released)
-        }
 
-        if reasons.is_empty() { return :link(route) }
+          if reasons.is_empty() and reading is :entering(_) { reasons.push(:breaks_on_release) }
+          if reasons.is_empty() { return :link(route) }
+        }
+        :outside => reasons.push(:leads_outside)
+        :roundabout => reasons.push(:roundabout_link)
+        :folder_only => reasons.push(:target_not_released)
       }
-      :outside => reasons.push(:leads_outside)
-      :roundabout => reasons.push(:roundabout_link)
-      :folder_only => reasons.push(:target_not_released)
     }
     :folder => {
       if not released.folders.has(path) { reasons.push(:holds_nothing_released) }

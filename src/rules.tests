@@ -48,7 +48,9 @@ test "a clean file's hard links get a mode that suits them all" {
   expect found["tmp/c"] == :withheld([:not_a_result])
 }
 
-fn link(name: Str, target: Str) -> Item { Item { names: [name], kind: :link(target) } }
+fn link(name: Str, target: Str) -> Item {
+  Item { names: [name], kind: :link(links.Target.new(target, "/work")) }
+}
 
 fn folder(name: Str) -> Item { Item { names: [name], kind: :folder } }
 
@@ -66,8 +68,10 @@ fn verdict_on_link_to(target: Str) -> Verdict {
 
 test "a link is released only if it leads straight to a released file" {
   expect verdict_on_link_to("../a.png") == :link(Route { ups: 1, downs: ["a.png"] })
-  expect verdict_on_link_to(each("/a.png", "../../tmp/a.png", "../../out/a.png"))
+  expect verdict_on_link_to(each("/a.png", "../../tmp/a.png", "../../../work/out/a.png"))
     == :withheld([:leads_outside])
+  expect verdict_on_link_to(each("../../out/a.png", "/work/out/a.png"))
+    == :withheld([:breaks_on_release])
   expect verdict_on_link_to("../etc/../a.png") == :withheld([:roundabout_link])
   expect verdict_on_link_to(
     each("../marked.png", "../etc/a.png", "../alias.png", "a.png", "latest.png", "..")
@@ -76,7 +80,10 @@ test "a link is released only if it leads straight to a released file" {
 
 test "each name of a link is judged by its own rules, against the mode that its target gets" {
   found = verdicts([
-    Item { names: ["out/link.png", "out/link.csv", "out/link.tmp"], kind: :link("a.png") },
+    Item {
+      names: ["out/link.png", "out/link.csv", "out/link.tmp"],
+      kind: :link(:written("a.png")),
+    },
     file("out/a.png"),
     link("out/narrowed.csv", "b.png"),
     Item { names: ["out/b.png", "out/b.csv"], kind: :file },
@@ -125,7 +132,7 @@ test "a link isn't copied if anything but a missing pattern is wrong with its ta
     Item { ..clean, mode: 0o4600 },
     Item { ..clean, kind: :special(:pipe) },
     Item { ..clean, kind: :folder },
-    Item { ..clean, kind: :link("b.png") },
+    Item { ..clean, kind: :link(:written("b.png")) },
     file("tmp/{name}"),
   )
   found = verdicts([target, file("out/b.png"), link("out/latest.png", name)], copies_links: true)
@@ -135,7 +142,7 @@ test "a link isn't copied if anything but a missing pattern is wrong with its ta
 test "each name of a copied link has its own target and mode" {
   names: List<Text> = ["out/link.png", "out/d/link.csv", "out/e/link.png", "out/doe.png"]
   found = verdicts(
-    [Item { names, kind: :link("a.tmp") }, file("out/a.tmp"), file("out/d/a.tmp")],
+    [Item { names, kind: :link(:written("a.tmp")) }, file("out/a.tmp"), file("out/d/a.tmp")],
     copies_links: true,
   )
   expect found["out/link.png"] == copy_of("out/a.tmp", 0o644)

@@ -7,6 +7,7 @@ import unix { Metadata }
 import xxh { Xxh64 }
 import ./findings { Findings }
 import ./items { Item, Kind, Stamp }
+import ./links { Target }
 import ./markers { Marker, Markers }
 import ./modes { Mode }
 import ./policy { Policy }
@@ -70,7 +71,7 @@ fn examine(work: io.Folder, inode: Inode, policy: Policy) -> Item {
     stamp: Stamp.of(inode.metadata),
   }
 
-  if item.kind is :link(target) { item.markers = policy.markers.found_in_name(target) }
+  if item.kind is :link(target) { item.markers = policy.markers.found_in_name(target.text()) }
   if item.kind is :file and not item.is_linked_outside {
     restore_access(work, name, inode.metadata, 0o400)
 
@@ -104,11 +105,19 @@ fn kind_of(work: io.Folder, name: Str, metadata: Metadata) -> Kind {
   match metadata.kind {
     :file => :file
     :folder => :folder
-    :link => :link(system.decode_file_name(file_details.link_target_in(work, name)))
+    :link => :link(target_of(work, name))
     :pipe => :special(:pipe)
     :socket => :special(:socket)
     :char_device | :block_device => :special(:device)
     :unknown => fail work.error(name, :unsupported)
+  }
+}
+
+fn target_of(work: io.Folder, name: Str) -> Target {
+  text = system.decode_file_name(file_details.link_target_in(work, name))
+  match FileInfo.real_path_of(work.handle) {
+    :ok(work_path) => Target.new(text, work_path)
+    :failed(reason) => fail work.error("", reason)
   }
 }
 

@@ -40,7 +40,7 @@ test "symbolic links aren't followed" {
   file_details.make_symlink("../elsewhere/secret", "work/file")
   file_details.make_symlink("doe.png", "work/named")
 
-  expect surveyed(work, "folder").kind == :link("../elsewhere")
+  expect surveyed(work, "folder").kind == :link(:written("../elsewhere"))
   expect surveyed(work, "file").markers.is_empty()
   expect surveyed(work, "named").markers == ["DOE"]
 }

@@ -92,6 +92,6 @@ test "unmarked inputs and unused markers are pointed out" {
 
 test "a link or a file in place of a given folder isn't an open folder" {
   folder = Item { names: ["tmp"], kind: :folder, mode: 0o700 }
-  replacement = Item { ..folder, kind: each(:link("/tmp"), :file), mode: 0o777 }
+  replacement = Item { ..folder, kind: each(:link(:written("/tmp")), :file), mode: 0o777 }
   expect about_open_folders(0o700, [folder], [replacement]).is_empty()
 }
