@@ -122,3 +122,31 @@ set_policy '"DOE^JANE"' ', "max_unpacked_bytes": 0'
 expect_exit 2 sh -c 'echo x > out/a.png'
 expect_text errors max_unpacked_bytes
 expect_report < /dev/null
+
+# An input with a fault isn't said to have no marker, unless it's only unsafe to unpack.
+set_policy '"DOE^JANE", "ROE^RICH"'
+expect_exit 1 sh -c '
+  cd out; echo pixels > a.txt; (seq 1000; cat ../in/scan.dcm; seq 1000) | xz > b.xz; ln -s a.txt link
+  tar cf c.tar link; tar cf d.tar link b.xz; rm link; (echo ROE^RICH | gzip; echo more) > e.gz'
+expect_report <<'END'
+released file   0600 "out/a.txt": it's listed and has no marker, so it gets the policy's mode 0640
+withheld file   0600 "out/b.xz": it uses unsupported compression
+withheld file   0600 "out/c.tar": it's unsafe to unpack (entry "link")
+withheld file   0600 "out/d.tar": it's unsafe to unpack (entry "link")
+withheld file   0600 "out/e.gz": it contains the marker "ROE^RICH"; it's damaged
+warning: no input contains the marker "ROE^RICH"
+1 released, 0 repaired, 4 withheld
+END
+rm -r scans
+mv run/private/work/out scans
+expect_exit 0 sh -c 'echo x > out/a.png'
+expect_report <<'END'
+released file   0600 "out/a.png": it's listed and has no marker, so it gets the policy's mode 0640
+warning: "in/a.txt" contains no marker, so a copy of it wouldn't be noticed
+warning: "in/b.xz" couldn't be searched in full
+warning: "in/c.tar" contains no marker, so a copy of it wouldn't be noticed
+warning: "in/d.tar" couldn't be searched in full
+warning: "in/e.gz" couldn't be searched in full
+warning: the marker "DOE^JANE" wasn't found in any input
+1 released, 0 repaired, 0 withheld
+END
