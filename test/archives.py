@@ -3,6 +3,7 @@
 import gzip
 import io
 import json
+import lzma
 import os
 import random
 import stat
@@ -27,6 +28,7 @@ class File:
     markers: dict = field(default_factory=dict)
     fault: tuple = None
     unpacked: int = 0
+    is_readable: bool = True
 
     def add_entry(self, name, inner, is_unsafe):
         for marker in [*inner.markers, *(marker for marker in MARKERS if marker in name)]:
@@ -34,6 +36,7 @@ class File:
         reason = UNSAFE if is_unsafe else inner.fault and inner.fault[0]
         self.fault = self.fault or (reason and (reason, name))
         self.unpacked += inner.unpacked
+        self.is_readable &= inner.is_readable
 
     def reasons(self):
         found = [(f'it contains the marker "{m}"', self.markers[m]) for m in MARKERS if m in self.markers]
@@ -67,7 +70,7 @@ def member(data):
 def gzipped(inner):
     at = rng.randint(0, len(inner.data))
     data = member(inner.data[:at]) + member(inner.data[at:])
-    return File(data, inner.markers, inner.fault, inner.unpacked + len(inner.data))
+    return File(data, inner.markers, inner.fault, inner.unpacked + len(inner.data), inner.is_readable)
 
 
 def entries(levels):
@@ -77,11 +80,11 @@ def entries(levels):
         yield f"{folder}{number}", mode, generated(levels - 1), folder in ("../", "/") or mode != 0o644
 
 
-def tarred(levels):
+def tarred(entries):
     file, out = File(b""), io.BytesIO()
     form = rng.choice([tarfile.USTAR_FORMAT, tarfile.GNU_FORMAT, tarfile.PAX_FORMAT])
     with tarfile.open(fileobj=out, mode="w", format=form, encoding="utf-8") as archive:
-        for name, mode, inner, is_unsafe in entries(levels):
+        for name, mode, inner, is_unsafe in entries:
             info = tarfile.TarInfo(name)
             info.mode, info.size = mode, len(inner.data)
             archive.addfile(info, io.BytesIO(inner.data))
@@ -90,10 +93,10 @@ def tarred(levels):
     return file
 
 
-def zipped(levels):
+def zipped(entries):
     file, out = File(b""), rng.choice([io.BytesIO, Pipe])()
     with zipfile.ZipFile(out, "w") as archive:
-        for name, mode, inner, is_unsafe in entries(levels):
+        for name, mode, inner, is_unsafe in entries:
             info = zipfile.ZipInfo(name)
             info.external_attr = (stat.S_IFREG | mode) << 16
             info.compress_type = rng.choice([zipfile.ZIP_STORED, zipfile.ZIP_DEFLATED])
@@ -108,7 +111,7 @@ def zipped(levels):
 def generated(levels):
     if levels == 0 or rng.random() < 0.25:
         return plain()
-    return rng.choice([tarred, zipped, lambda _: gzipped(generated(levels - 1))])(levels)
+    return rng.choice([tarred, zipped, lambda _: gzipped(generated(levels - 1))])(entries(levels))
 
 
 def reasons_for(contents, limit=10**10):
@@ -176,3 +179,50 @@ for data in rng.choices(small, k=3000):
         data = data[:at] + patch + data[at + rng.choice([0, len(patch)]) :]
     spliced.append(data)
 reasons_for(spliced)
+
+
+def faulty(levels):
+    """Like `generated`, but many entries are unsafe, and some files can't be read in full."""
+    if levels == 0 or rng.random() < 0.25:
+        if rng.random() < 0.85:
+            return plain()
+        clean = member(b"pixels")
+        unreadable = [lzma.compress(bytes(1000)), clean[:-1], clean + b"more", zipped([("a", 0o644, File(b"x"), False)]).data[:-1]]
+        return File(rng.choice(unreadable), is_readable=False)
+    if rng.random() < 0.2:
+        return gzipped(faulty(levels - 1))
+    kinds = rng.choices([("", 0o644, False), ("../", 0o644, True), ("", 0o4755, True)], [2, 1, 1], k=rng.randint(1, 3))
+    made = [(f"{folder}{at}", mode, faulty(levels - 1), is_unsafe) for at, (folder, mode, is_unsafe) in enumerate(kinds)]
+    return rng.choice([tarred, zipped])(made)
+
+
+def check_warnings(inputs):
+    subprocess.run(["rm", "-rf", "run", "made"], check=True)
+    os.mkdir("made")
+    expected = []
+    for number, file in enumerate(inputs):
+        Path(f"made/{number:06}").write_bytes(file.data)
+        if not file.is_readable:
+            expected.append(f'"in/{number:06}" couldn\'t be searched in full')
+        elif not file.markers:
+            expected.append(f'"in/{number:06}" contains no marker, so a copy of it wouldn\'t be noticed')
+
+    for marker in [*MARKERS, "ROE^RICH"]:
+        if any(marker in file.markers for file in inputs):
+            continue
+        if all(file.is_readable for file in inputs):
+            expected.append(f'no input contains the marker "{marker}"')
+        else:
+            expected.append(f'the marker "{marker}" wasn\'t found in any input')
+
+    Path("policy.json").write_text(json.dumps({"markers": [*MARKERS, "ROE^RICH"], "release": []}))
+    options = ["--policy", "policy.json", "--input", "made", "--into", "run"]
+    run = subprocess.run([os.environ["PROGRAM"], *options, "true"], stdout=subprocess.PIPE, check=True)
+    for line, warning in zip(run.stdout.decode().split("\n")[:-2], expected, strict=True):
+        assert line == f"warning: {warning}", (line, warning)
+
+
+# An input is said to have no marker only if all of it was read, whichever of its faults comes first.
+inputs = [faulty(3) for _ in range(600)]
+check_warnings(inputs)
+check_warnings([file for file in inputs if file.is_readable])
