@@ -41,7 +41,7 @@
 - A run that ends with code 2 removes the `--into` folder if it made it. If someone else has put a file beside private/ meanwhile, or the system refuses, the folder stays and a message says so. One that has been renamed or replaced is left alone.
 - The report is written just before released/ appears. If it can't be, as on a full disk or to a closed pipe, nothing is released, and a reader that's slow delays the release.
 - The report quotes markers, since the data is made up. It gives the policy's spelling, once, whichever were found.
-- Warnings don't change the exit code. In order, they're for: an input with no marker; a marker in no input; a marker that the converter printed; given folders that were left with any permission for group or others, by name; input files whose names no longer exist, by name; and patterns that match no result, in the policy's order and each once.
+- Warnings don't change the exit code. In order, they're for: an input that couldn't be searched in full, or else has no marker; a marker that wasn't found in any input; a marker that the converter printed; given folders that were left with any permission for group or others, by name; input files whose names no longer exist, by name; and patterns that match no result, in the policy's order and each once.
 - A pattern with braces is judged as a whole, so `{*.csv,out/staff/**}` isn't refused, and gets no warning if any part of it matches.
 - The given folders are the working folder (`"."`), in/ and the input's folders below it, out/, tmp/ and home/. They and the inputs are known by name, so a folder that's made again still counts, and an input that's renamed counts as removed.
 

@@ -80,6 +80,8 @@ gzip, zip and tar are recognized by their contents, in the results, the inputs a
 
 The report gives a file's markers and its first fault, each with the entry of the outermost zip or tar to look in, as in `it contains the marker "DOE^JANE" (entry "day1/a.nii.gz")`. Entries after a fault are still searched. But if the size of a zip entry that isn't deflated is wrong, later entries may be taken for part of it, so the damaged file's line may miss their markers.
 
+An input with any of these faults anywhere in it, other than being unsafe to unpack, gets a warning that it `couldn't be searched in full`. It's then never said to contain no marker, and a missing marker is only said not to have been found.
+
 Nothing is unpacked to the disk. It takes a few MB of memory at any size, and about 30 bytes more for each entry of a zip.
 
 ## What's proved, and what's tested

@@ -9,8 +9,16 @@ pub type FaultKind =
   | nested_too_deeply
   | too_large(limit: Size)
 
-// An entry, here and below, is one of the outermost archive.
-pub data Fault { kind: FaultKind, entry: Text? = none }
+// Whether a file with this fault may have a marker that the search couldn't see.
+pub fn FaultKind.limits_search(self) -> Bool { self is not :unsafe_to_unpack }
+
+// A file's first fault. An entry, here and below, is one of the outermost archive.
+pub data Fault {
+  kind: FaultKind,
+  entry: Text? = none,
+  // This fault doesn't limit the search, but another one in the file does.
+  hides_another: Bool = false,
+}
 
 // The first entry that has this marker.
 pub data MarkedEntry { marker: Marker, name: Text }

@@ -38,6 +38,10 @@ pub fn Item.as_source(self, name: Str) -> Source {
   Source { name, stamp: @stamp, checksum: @checksum }
 }
 
+pub fn Item.has_unsearched_part(self) -> Bool {
+  @fault is some(fault) and (fault.kind.limits_search() or fault.hides_another)
+}
+
 pub type Kind = file | link(Target) | folder | special(Special)
 
 pub type Special = pipe | socket | device

@@ -300,7 +300,9 @@ test "a marker in JSON's escapes is noticed in the input and in the log" {
 
 test "compressed files are searched wherever they are, and so is a compressed input" {
   on_machine(() => {
-    scenarios.write_file("scan.dcm", gzipped("DOE") + each(zeros(1), [1]))
+    (ending, warned): (List<u8>, List<Str>) =
+      each((zeros(1), []), ([1], [`warning: "in/scan.dcm" couldn't be searched in full`]))
+    scenarios.write_file("scan.dcm", gzipped("DOE") + ending)
     result = run_only(0, work => {
       work.save("out/a.png", gzipped("pixels"), mode: 0o600)
       work.save("out/b.png", gzipped("D") + gzipped("OE"), mode: 0o600)
@@ -309,13 +311,15 @@ test "compressed files are searched wherever they are, and so is a compressed in
       io.open_to_write("run/private/converter.log").add(gzipped("DOE"))
     })
 
-    expect result.stdout.lines() == [
-      `released file   0600 "out/a.png": it's listed and has no marker, so it gets the policy's mode 0640`,
-      `withheld file   0600 "out/b.png": it contains the marker "DOE"`,
-      `withheld file   0600 "out/c.png" (hard link to "out/b.png"): it contains the marker "DOE"`,
-      `withheld file   0600 "tmp/doe": it contains the marker "DOE"; it's damaged; its path has the marker "DOE"; it isn't in out/`,
-      "1 released, 0 repaired, 3 withheld",
-    ]
+    expect result.stdout.lines()
+      == [
+        `released file   0600 "out/a.png": it's listed and has no marker, so it gets the policy's mode 0640`,
+        `withheld file   0600 "out/b.png": it contains the marker "DOE"`,
+        `withheld file   0600 "out/c.png" (hard link to "out/b.png"): it contains the marker "DOE"`,
+        `withheld file   0600 "tmp/doe": it contains the marker "DOE"; it's damaged; its path has the marker "DOE"; it isn't in out/`,
+      ]
+        + warned
+        + ["1 released, 0 repaired, 3 withheld"]
     expect scenarios.read_file_bytes("run/released/a.png") == gzipped("pixels")
   })
 }

@@ -61,6 +61,8 @@ pub type Reader {
   found: Set<Marker> = Set(),
   first_entry_with: Map<Marker, Text> = Map(),
   pub readonly fault: Fault? = none,
+  // Whether any fault so far has limited the search, even one that isn't kept.
+  pub readonly is_limited: Bool = false,
 }
 
 pub fn Reader.new(file: io.File, markers: Markers, max_unpacked: Size) -> Reader {
@@ -78,13 +80,20 @@ pub fn Reader.finish(take self) -> Findings {
   markers = @markers.all.filter(marker => @found.has(marker))
   marked_entries =
     markers.filter_map(marker => MarkedEntry { marker, name: try @first_entry_with.get(marker) })
-  Findings { markers, marked_entries, fault: @fault }
+  fault = @fault.map(first => Fault {
+    ..first,
+    hides_another: @is_limited and not first.kind.limits_search(),
+  })
+
+  Findings { markers, marked_entries, fault }
 }
 
 // Only the first fault is kept.
 pub fn Reader.note(edit self, kind: FaultKind) {
   claim @fault is not none
+  claim @is_limited == (old @is_limited or kind is not :unsafe_to_unpack)
 
+  if kind.limits_search() { @is_limited = true }
   if @fault is not none { return }
   has_entry = @is_in_entry() and kind is not :too_large(_)
   @fault = Fault { kind, entry: if has_entry { @entry?.name } else { none } }

@@ -10,17 +10,25 @@ pub fn about_input(markers: [Marker], given: [Item]) -> List<Text> {
   var warnings = List<Text>(), planted = Set<Marker>()
   for item in given {
     planted.extend(item.markers)
-    if item.kind is :file and item.markers.is_empty() {
+    if item.has_unsearched_part() {
+      warnings.push("{quote(item.names[0])} couldn't be searched in full")
+    } else if item.kind is :file and item.markers.is_empty() {
       warnings.push(
         "{quote(item.names[0])} contains no marker, so a copy of it wouldn't be noticed"
       )
     }
   }
 
+  has_unsearched_part = given.any(item => item.has_unsearched_part())
   for marker in markers {
-    if not planted.has(marker) {
-      warnings.push("no input contains the marker {quote(marker)}")
-    }
+    if planted.has(marker) { continue }
+    warnings.push(
+      if has_unsearched_part {
+        "the marker {quote(marker)} wasn't found in any input"
+      } else {
+        "no input contains the marker {quote(marker)}"
+      }
+    )
   }
 
   warnings

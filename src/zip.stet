@@ -24,7 +24,7 @@ data Seen { offset: Size, digest: u64?, is_listed: Bool = false }
 type Zip {
   start: Size,
   stage: Record = :local_header,
-  // This stops growing at the first fault, since no later one is reported.
+  // This stops growing once a fault has limited the search, since no later one can matter.
   seen: List<Seen> = [],
   // Where the reader's fault was met. It's -1 if that was before this zip.
   fault_offset: Int?,
@@ -55,7 +55,7 @@ pub fn search(edit reader: Reader, level: Size) {
 
 fn Zip.read_record(edit self, edit reader: Reader, offset: Size, level: Size) {
   record = Record.starting(reader.peek(4)) else {
-    @remember(offset, none)
+    @remember(reader, offset, none)
     reader.note(:damaged)
     reader.skip(1)
     _ = reader.skip_while(piece => piece.find_or_end('P'))
@@ -73,7 +73,7 @@ fn Zip.read_record(edit self, edit reader: Reader, offset: Size, level: Size) {
       }
 
       reader.end_entry()
-      @remember(offset, digest)
+      @remember(reader, offset, digest)
     }
     :listing => {
       reader.begin_entry()
@@ -100,13 +100,13 @@ table can_follow(record: Record, last: Record) -> Bool {
   _                             | _                              => false
 }
 
-fn Zip.remember(edit self, offset: Size, take digest: u64?) {
-  if @fault_offset is none { @seen.push(Seen { offset, digest }) }
+fn Zip.remember(edit self, reader: Reader, offset: Size, take digest: u64?) {
+  if @fault_offset is none or not reader.is_limited { @seen.push(Seen { offset, digest }) }
 }
 
-// Notes a fault that has only come to light now, unless the one that's known lies before it.
+// Notes a fault that has only come to light now, as the first unless the known one lies before it.
 fn Zip.note_at(edit self, edit reader: Reader, offset: Size, kind: FaultKind) {
-  if @fault_offset is some(known) and known < offset { return }
+  if @fault_offset is some(known) and known < offset { return reader.note(kind) }
   reader.replace_fault(kind)
   @fault_offset = offset
 }
@@ -174,10 +174,11 @@ fn Zip.check_listing(edit self, edit reader: Reader) {
   if not is_new { return }
 
   @seen[at].is_listed = true
+  if @seen[at].digest != listing.entry.digest() { @note_at(edit reader, listing.offset, :damaged) }
+
+  // If an entry has both faults, this one takes the other's place.
   if has_unsafe_name(listing.entry) or has_unsafe_mode(listing) {
     @note_at(edit reader, listing.offset, :unsafe_to_unpack)
-  } else if @seen[at].digest != listing.entry.digest() {
-    @note_at(edit reader, listing.offset, :damaged)
   }
 }
 

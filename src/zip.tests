@@ -80,7 +80,7 @@ test "a link counts where its entry is, though only the directory shows it" {
   link = ZipEntry { name: "link", mode: 0o120777 }
   locked = ZipEntry { name: "locked", flags: 1 }
   expect searched(zipped([link, locked, ZipEntry { ..link, name: "later" }])).fault
-    == fault_in("link", :unsafe_to_unpack)
+    == Fault { ..fault_in("link", :unsafe_to_unpack), hides_another: true }
   expect searched(zipped([locked, link])).fault == fault_in("locked", :encrypted)
   expect searched(zipped([locked, ZipEntry { name: "inner", contents: zipped([link]) }])).fault
     == fault_in("locked", :encrypted)
@@ -110,6 +110,19 @@ test "a listing has to agree with its entry" {
   )
   expect searched(with_directory(clean().local(), [listed.listing(0)])).fault
     == fault_in(listed.name, :damaged)
+}
+
+test "a listing that disagrees is noticed in an unsafe entry, and after one" {
+  unsafe = each(ZipEntry { ..clean(), name: "../a" }, ZipEntry { ..clean(), mode: 0o120777 })
+  (first_method, second_method) = each((8, 8), (0, 8), (8, 0))
+  bytes = with_directory(unsafe.local() + clean().local(), [
+    ZipEntry { ..unsafe, method: first_method }.listing(0),
+    ZipEntry { ..clean(), method: second_method }.listing(unsafe.local().size),
+  ])
+  expect searched(bytes).fault == Fault {
+    ..fault_in(unsafe.name, :unsafe_to_unpack),
+    hides_another: first_method != second_method,
+  }
 }
 
 test "bytes that are in no part, or in two, are damage" {
