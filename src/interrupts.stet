@@ -8,9 +8,15 @@ import ./converter { Crash }
 // How long the cleanup may take before a signal other than SIGINT ends the program anyway.
 const grace = 10s
 
-// These are levels of the Signals port. The queue gets every signal, in order. `others` gets all
-// but SIGINT too, keeps the strongest, and times the grace period.
-type Catcher { queue: Int, others: Int }
+// These are levels of the Signals port, from the outermost in.
+type Catcher {
+  // It drops SIGINT, and can outlast the other two.
+  mute: Int,
+  // It gets the other signals, keeps the strongest, and times the grace period.
+  others: Int,
+  // It gets every signal, in order.
+  queue: Int,
+}
 
 // Runs `work`, which is canceled at the first SIGINT, SIGQUIT, SIGTERM or SIGHUP. This then fails,
 // and the program ends by that signal once main returns.
@@ -35,33 +41,35 @@ pub fn until_interrupted<E>(work: concurrent fn() fails E) {
 }
 
 fn Catcher.start() -> Catcher {
-  // A queue would also catch signals that were ignored at startup, so this asks which weren't.
-  (probe, heeded) = catch_signals([:int, :quit, :term, :hup])
-  if Signals.release(probe, true) is not none { fail Crash.interrupted }
-
-  (others, _) = catch_signals([:quit, :term, :hup])
-  queue = Signals.open_queue(heeded) else fail Crash.not_started("signals can't be caught")
-  Catcher { queue, others }
+  // These two leave out signals that were ignored at startup, which a queue would catch.
+  (mute, muted) = catch_signals([:int], mutes: true)
+  (others, caught) = catch_signals([:quit, :term, :hup], mutes: false)
+  queue = Signals.open_queue(muted + caught) else fail uncaught()
+  Catcher { mute, others, queue }
 }
 
-fn catch_signals(these: [SignalKind]) -> (Int, List<SignalKind>) {
-  :held(level, heeded) =
-    Signals.catch(these, false, grace.ms()) else fail Crash.not_started("signals can't be caught")
-  (level, heeded)
+fn catch_signals(these: [SignalKind], mutes: Bool) -> (Int, List<SignalKind>) {
+  :held(level, caught) = Signals.catch(these, mutes, grace.ms()) else fail uncaught()
+  (level, caught)
 }
 
-// Returns whether a signal came. If one did, they all stay caught until the program has ended, so
-// that a Ctrl-C can't take its message or its exit status away.
-fn Catcher.finish(self, first: SignalKind?) -> Bool {
-  if (first else waiting(@queue)) is some(signal) {
-    // The strongest signal gives the exit status, but a SIGINT counts only if it came first.
-    other = waiting(@others) else signal
-    Signals.exit_with_signal(if signal is :int and other is not :term { signal } else { other })
-    return true
+fn uncaught() -> Crash { :not_started("signals can't be caught") }
+
+// Returns whether a signal came. If one did, SIGINT stays muted until the program has ended, so
+// that a Ctrl-C can't take its message or its exit status away. The others are always released,
+// since a level that's left open can swallow the SIGQUIT that the program ends itself with.
+fn Catcher.finish(self, seen: SignalKind?) -> Bool {
+  queued = seen else waiting(@queue)
+  _ = Signals.release(@queue, false)
+  other = Signals.release(@others, false)
+  first = queued else other else {
+    _ = Signals.release(@mute, false)
+    return false
   }
 
-  _ = Signals.release(@queue, true)
-  Signals.release(@others, true) is not none
+  // The strongest signal gives the exit status, but a SIGINT counts only if it came first.
+  Signals.exit_with_signal(if first is :int and other != :term { first } else { other else first })
+  true
 }
 
 fn waiting(level: Int) -> SignalKind? {
