@@ -17,7 +17,7 @@
 - Closed means closed to other users. There's no sandbox, and neither the folders above `--into` nor temporary files that have gone are watched.
 - A policy's mode is the mode to give, and not a ceiling. Folders always get `folder_mode`, whatever rules match them.
 - The wrapper waits for every process that the converter starts, with no time limit unless `--timeout` gives one.
-- A run has crashed if the converter, or any of its processes that outlives its parent, ends with anything but exit code 0. The rest are then killed, and nothing is inspected or reported but the cause. A failed helper that its parent ignores isn't a crash.
+- A run has crashed if the converter, or any of its processes that outlives its parent, ends with anything but exit code 0. The rest are then killed, and nothing is inspected or reported but the cause. A failed helper isn't a crash if its parent waited for it. One that nobody waited for is a crash whenever it ended, even by an ordinary SIGPIPE.
 - A run is refused if anything changes private/ or the `--into` folder themselves while the converter runs: their mode, owner, ACLs, name or entries, even if the change is harmless or is put back. A folder that was left open gets its mode and owner back.
 - The `--into` folder is 0700 until just before the release, when it gets 0755 less the caller's mask. After a crashed or refused run it stays closed, with whatever the converter put there, even a folder named released/. So trust the exit code, and not that name.
 - SIGINT, SIGQUIT, SIGTERM and SIGHUP stop the converter's processes and close any folder that it opened, and the wrapper then says why nothing was released and ends by that signal. Any SIGINTs that follow change nothing. If that cleanup is stuck, one of the other three ends it after 10 s. If another signal, such as SIGKILL, ends the wrapper, the converter is killed, but its own children may run on, and a folder that it opened stays open.
