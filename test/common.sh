@@ -1,14 +1,22 @@
 # Helpers for the scripts in this folder, which each start in an empty folder.
 
-cat > policy.json <<'END'
-{
-  "markers": ["DOE^JANE"],
-  "release": [{"pattern": "*.png", "mode": "0644"}, {"pattern": "*.csv", "mode": "0640"}],
-  "folder_mode": "0755"
+jane='"DOE^JANE"'
+
+# set_policy MARKERS RULES [FIELD] takes the items of the two lists, and any other field, in JSON.
+set_policy() {
+  printf '{"markers": [%s], "release": [%s]%s}\n' "$1" "$2" "${3:+, $3}" > policy.json
 }
-END
-mkdir scans
-echo 'name=DOE^JANE pixels' > scans/a.dcm
+
+# set_input COMMANDS replaces the input with what these make in an empty folder.
+set_input() {
+  rm -rf scans
+  mkdir scans
+  (cd scans && sh -ec "$1")
+}
+
+set_policy "$jane" '{"pattern": "*.png", "mode": "0644"}, {"pattern": "*.csv", "mode": "0640"}' \
+  '"folder_mode": "0755"'
+set_input 'echo name=DOE^JANE pixels > a.dcm'
 
 fail() {
   echo "$1"

@@ -5,11 +5,8 @@ set -eu
 
 images='{"pattern": "*.png", "mode": "0640"}'
 staff='{"pattern": "staff/**", "mode": "0600"}'
-
-# set_policy LINKS RULES
-set_policy() {
-  echo '{"markers": ["DOE^JANE"], "release": ['"$2"'], "links": "'"$1"'"}' > policy.json
-}
+keep='"links": "keep"'
+copy='"links": "copy"'
 
 # expect_copy PATH TARGET checks that a result is a file of its own, with the target's bytes.
 expect_copy() {
@@ -17,7 +14,7 @@ expect_copy() {
   cmp "run/released/$1" "run/private/work/out/$2"
 }
 
-set_policy copy "$images"
+set_policy "$jane" "$images" "$copy"
 expect_exit 0 sh -c 'echo one > out/v1.png; ln -s v1.png out/latest.png'
 expect_report <<'END'
 released link   0777 "out/latest.png": it's released as a copy of "out/v1.png", with the policy's mode 0640
@@ -53,7 +50,7 @@ expect_text report 'released as a copy of "out/a\x{ff}", with'
 expect_text run/released/b.png one
 
 # The target needn't be listed.
-set_policy copy '{"pattern": "*.nii.gz", "mode": "0640"}'
+set_policy "$jane" '{"pattern": "*.nii.gz", "mode": "0640"}' "$copy"
 expect_exit 1 sh -c 'mkdir out/parts; echo pixels | gzip > out/parts/1.tmp; ln out/parts/1.tmp out/parts/2.tmp
   ln -s ./parts/2.tmp out/scan.nii.gz'
 expect_report <<'END'
@@ -67,7 +64,7 @@ expect_released 'scan.nii.gz f 640'
 expect_copy scan.nii.gz parts/2.tmp
 
 # A target that's broader than the link's own rules only matters if the link is kept.
-set_policy copy "$images, $staff"
+set_policy "$jane" "$images, $staff" "$copy"
 converter='echo one > out/a.png; chmod 666 out/a.png; mkdir out/staff; ln -s ../a.png out/staff/b.png'
 expect_exit 0 sh -c "$converter"
 expect_report <<'END'
@@ -78,7 +75,7 @@ released link   0777 "out/staff/b.png": it's released as a copy of "out/a.png", 
 END
 expect_released 'a.png f 640' 'staff d 700' 'staff/b.png f 600'
 
-set_policy keep "$images, $staff"
+set_policy "$jane" "$images, $staff" "$keep"
 expect_exit 1 sh -c "$converter; ln -s a.png out/latest.png"
 expect_report <<'END'
 repaired file   0666 "out/a.png": it's listed and has no marker, but its mode was too broad, and is now 0640
@@ -90,7 +87,7 @@ END
 expect_released 'a.png f 640' 'latest.png l 777'
 
 # A copy is narrowed by the rules for each of its target's names, and not by a name with no rule.
-set_policy copy '{"pattern": "*.png", "mode": "0644"}, '"$staff"', {"pattern": "*.csv", "mode": "0660"}'
+set_policy "$jane" '{"pattern": "*.png", "mode": "0644"}, '"$staff"', {"pattern": "*.csv", "mode": "0660"}' "$copy"
 expect_exit 1 sh -c 'cd out; mkdir staff; echo y > staff/c.png; ln -s staff/c.png d.png
   ln staff/c.png e.tmp; ln -s e.tmp f.png; echo z > g.tmp; ln -s g.tmp h.png; echo t > t.csv; ln -s t.csv u.png'
 expect_report <<'END'
@@ -112,7 +109,7 @@ converter='w=$(pwd -P); mkdir out/s; echo 1 > out/v1.png; cp in/a.dcm out/m.png
   ln -s "$w/out/v1.png" out/a.png; ln -s ../out/v1.png out/b.png; ln -s ../../out/v1.png out/s/c.png
   ln -s "$w/out/m.png" out/d.png; ln -s "$w/in/a.dcm" out/e.png; ln -s /out/v1.png out/f.png
   ln -s ../../work/out/v1.png out/g.png; ln -s "$w/output/v1.png" out/h.png; ln -s ../out/gone.png out/i.png'
-set_policy copy "$images"
+set_policy "$jane" "$images" "$copy"
 expect_exit 1 sh -c "$converter"
 expect_report <<'END'
 released link   0777 "out/a.png": it's released as a copy of "out/v1.png", with the policy's mode 0640
@@ -132,7 +129,7 @@ END
 expect_released 'a.png f 640' 'b.png f 640' 's d 700' 's/c.png f 640' 'v1.png f 640'
 for name in a.png b.png s/c.png; do expect_copy $name v1.png; done
 
-set_policy keep "$images"
+set_policy "$jane" "$images" "$keep"
 expect_exit 1 sh -c "$converter"
 expect_report <<'END'
 withheld link   0777 "out/a.png": it wouldn't lead to its target after the release
@@ -151,7 +148,7 @@ released file   0600 "out/v1.png": it's listed and has no marker, so it gets the
 END
 expect_released 'v1.png f 640'
 
-set_policy follow "$images"
+set_policy "$jane" "$images" '"links": "follow"'
 expect_exit 2 true
 expect_text errors links
 expect_report < /dev/null

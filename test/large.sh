@@ -16,7 +16,7 @@ expect_exit 0 bash -ec 'cd out; levels=$(printf "subfolder/%.0s" {1..200})
 expect_text report '601 released'
 
 # Links are copied from a large file, and from each of another file's many names.
-sed -i 's/"folder_mode"/"links": "copy", &/' policy.json
+set_policy "$jane" '{"pattern": "*.png", "mode": "0644"}' '"links": "copy"'
 expect_exit 1 python3 -c 'import os
 os.chdir("out")
 open("large.tmp", "wb").write(os.urandom(64 << 20))

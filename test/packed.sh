@@ -7,16 +7,16 @@ for tool in zip xz; do
   command -v $tool > /dev/null || { echo "$tool is missing" > "$SKIP_FILE"; exit; }
 done
 
-# set_policy MARKERS [FIELDS]
-set_policy() {
-  echo '{"markers": ['"$1"'], "release": [{"pattern": "*", "mode": "0640"}]'"${2-}}" > policy.json
+everything='{"pattern": "*", "mode": "0640"}'
+
+# Each case starts with this, so that none depends on what an earlier one left.
+new_case() {
+  set_policy "$jane" "$everything"
+  set_input 'echo DOE^JANE pixels > scan.dcm'
 }
 
-rm scans/a.dcm
-
 # Gzip is known by its contents, wherever the file is.
-echo 'DOE^JANE pixels' > scans/scan.dcm
-set_policy '"DOE^JANE"'
+new_case
 expect_exit 1 sh -c '
   gzip -c in/scan.dcm > out/a.nii.gz; ln out/a.nii.gz out/b.nii
   echo pixels | gzip > out/clean.nii.gz; ln -s a.nii.gz out/latest.gz; echo text > out/plain.gz
@@ -33,7 +33,8 @@ withheld file   0600 "tmp/copy": it contains the marker "DOE^JANE"; it isn't in 
 END
 
 # An input whose marker is compressed gets no warning.
-mv run/private/work/tmp/copy scans; rm scans/scan.dcm
+new_case
+set_input 'echo DOE^JANE pixels > scan.dcm; gzip scan.dcm; mv scan.dcm.gz copy'
 expect_exit 0 sh -c '
   gzip -dc < in/copy | cut -d" " -f2 | gzip > out/a.nii.gz'
 expect_report <<'END'
@@ -42,8 +43,9 @@ released file   0600 "out/a.nii.gz": it's listed and has no marker, so it gets t
 END
 
 # Markers are reported with their entries.
-rm scans/copy; echo 'DOE^JANE Müller pixels' > scans/scan.dcm
-set_policy '"DOE^JANE", "Müller"'
+new_case
+set_policy '"DOE^JANE", "Müller"' "$everything"
+set_input 'echo DOE^JANE Müller pixels > scan.dcm'
 expect_exit 1 sh -c '
   mkdir w; cd w; mkdir day1; seq 500 > day1/a.csv; tar czf ../out/clean.tgz day1
   zip -qr ../out/clean.zip day1; zip -q - day1/a.csv | cat > ../out/piped.zip
@@ -64,8 +66,7 @@ END
 for name in clean.tgz clean.zip piped.zip; do cmp run/{released,private/work/out}/$name; done
 
 # Damage, encryption and other compression.
-echo 'DOE^JANE pixels' > scans/scan.dcm
-set_policy '"DOE^JANE"'
+new_case
 expect_exit 1 sh -c '
   mkdir w; cd w; seq 500 > a.csv; gzip -k a.csv; head -c 100 a.csv.gz > cut.gz; cp cut.gz ../out
   ln ../out/cut.gz ../out/cut2.gz; (cat a.csv.gz; echo more) > ../out/extra.gz
@@ -85,6 +86,7 @@ withheld file   0600 "out/scan.nii": it uses unsupported compression
 END
 
 # Entries that are unsafe to unpack.
+new_case
 expect_exit 1 sh -c '
   mkdir w; cd w; echo x > a..b; chmod 666 a..b; tar cf ../out/fine.tar a..b
   ln -s /etc/passwd users; zip -qy ../out/link.zip a..b users; gzip -c ../in/scan.dcm > s.gz
@@ -100,7 +102,8 @@ withheld file   0600 "tmp/up.tar": it's unsafe to unpack (entry "../w/a..b"); it
 END
 
 # The limits on size and depth.
-set_policy '"DOE^JANE"' ', "max_unpacked_bytes": 1000'
+new_case
+set_policy "$jane" "$everything" '"max_unpacked_bytes": 1000'
 expect_exit 1 sh -c '
   mkdir w; cd w; head -c 1000 /dev/zero | gzip > ../out/at.gz
   head -c 1001 /dev/zero | gzip > ../out/over.gz; gzip < ../out/at.gz > ../out/twice.gz
@@ -118,16 +121,19 @@ withheld file   0600 "out/twice.gz": it unpacks to more than 1000 bytes
 3 released, 0 repaired, 4 withheld
 END
 
-set_policy '"DOE^JANE"' ', "max_unpacked_bytes": 0'
+new_case
+set_policy "$jane" "$everything" '"max_unpacked_bytes": 0'
 expect_exit 2 sh -c 'echo x > out/a.png'
 expect_text errors max_unpacked_bytes
 expect_report < /dev/null
 
-# An input with a fault isn't said to have no marker, unless it's only unsafe to unpack.
-set_policy '"DOE^JANE", "ROE^RICH"'
-expect_exit 1 sh -c '
-  cd out; echo pixels > a.txt; (seq 1000; cat ../in/scan.dcm; seq 1000) | xz > b.xz; ln -s a.txt link
+# The same files as results, and then as inputs. An input with a fault isn't said to have no marker,
+# unless it's only unsafe to unpack.
+new_case
+set_policy '"DOE^JANE", "ROE^RICH"' "$everything"
+make_files='echo pixels > a.txt; (seq 1000; echo DOE^JANE pixels; seq 1000) | xz > b.xz; ln -s a.txt link
   tar cf c.tar link; tar cf d.tar link b.xz; rm link; (echo ROE^RICH | gzip; echo more) > e.gz'
+expect_exit 1 sh -c "cd out; $make_files"
 expect_report <<'END'
 released file   0600 "out/a.txt": it's listed and has no marker, so it gets the policy's mode 0640
 withheld file   0600 "out/b.xz": it uses unsupported compression
@@ -137,8 +143,7 @@ withheld file   0600 "out/e.gz": it contains the marker "ROE^RICH"; it's damaged
 warning: no input contains the marker "ROE^RICH"
 1 released, 0 repaired, 4 withheld
 END
-rm -r scans
-mv run/private/work/out scans
+set_input "$make_files"
 expect_exit 0 sh -c 'echo x > out/a.png'
 expect_report <<'END'
 released file   0600 "out/a.png": it's listed and has no marker, so it gets the policy's mode 0640
