@@ -44,6 +44,23 @@ expect_exit 1 sh -ec 'cd out; cp ../in/a.dcm a.tmp; gzip < a.tmp > b.tmp; echo x
   for name in a b c; do ln -s $name.tmp $name.png; done'
 expect_released
 
+# An unlisted link to a scratch file gets both reasons. Other routes, and set-ID targets, are refused.
+expect_exit 1 sh -c 'cd out; mkdir s; echo 1 > a.png; echo 2 > b.tmp; echo 3 > t.tmp; chmod 4600 t.tmp
+  ln -s b.tmp c.txt; ln -s s/../a.png e.png; ln -s "$(pwd -P)/../out/a.png" f.png
+  ln -s t.tmp g.png; ln -s b.tmp h.png'
+expect_report <<'END'
+released file   0600 "out/a.png": it's listed and has no marker, so it gets the policy's mode 0640
+withheld file   0600 "out/b.tmp": no pattern in the policy matches it
+withheld link   0777 "out/c.txt": no pattern in the policy matches it; it doesn't lead straight to a released file
+withheld link   0777 "out/e.png": its target has .. after a name, so it may lead outside out/
+withheld link   0777 "out/f.png": it leads outside out/
+withheld link   0777 "out/g.png": it doesn't lead straight to a released file
+released link   0777 "out/h.png": it's released as a copy of "out/b.tmp", with the policy's mode 0640
+withheld folder 0700 "out/s": nothing in it is released
+withheld file   4600 "out/t.tmp": no pattern in the policy matches it; it's set-user-ID or set-group-ID
+2 released, 0 repaired, 7 withheld
+END
+
 # A target that's locked, and whose name isn't UTF-8.
 expect_exit 1 sh -ec 'cd out; name=$(printf "a\377"); echo one > "$name"; chmod 0 "$name"; ln -s "$name" b.png'
 expect_text report 'released as a copy of "out/a\x{ff}", with'

@@ -101,6 +101,23 @@ withheld file   0600 "tmp/up.tar": it's unsafe to unpack (entry "../w/a..b"); it
 1 released, 0 repaired, 4 withheld
 END
 
+# A zip's first fault goes by the order of its entries, and a repeated marker is given once.
+new_case
+set_policy "$jane, $jane" "$everything"
+expect_exit 1 sh -c '
+  mkdir w; cd w; seq 500 > a.csv; ln -s a.csv link; gzip -c ../in/scan.dcm > s.gz
+  zip -qy first.zip link; zip -q -P secret first.zip a.csv
+  zip -q -P secret second.zip a.csv; zip -qy second.zip link
+  zip -q0 whole.zip s.gz a.csv; head -c 500 whole.zip > cut.zip
+  cp cut.zip first.zip second.zip ../out; cp ../in/scan.dcm ../out/plain; cd ..; rm -r w'
+expect_report <<'END'
+withheld file   0600 "out/cut.zip": it contains the marker "DOE^JANE" (entry "s.gz"); it's damaged
+withheld file   0600 "out/first.zip": it's unsafe to unpack (entry "link")
+withheld file   0600 "out/plain": it contains the marker "DOE^JANE"
+withheld file   0600 "out/second.zip": it's encrypted (entry "a.csv")
+0 released, 0 repaired, 4 withheld
+END
+
 # The limits on size and depth.
 new_case
 set_policy "$jane" "$everything" '"max_unpacked_bytes": 1000'

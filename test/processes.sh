@@ -3,6 +3,8 @@
 set -eu
 . "$(dirname "$0")/common.sh"
 
+set_policy "$jane" '{"pattern": "*.png", "mode": "0640"}'
+
 is_gone() {
   ! grep -qs '^State:.[^Z]' "/proc/$1/status"
 }
@@ -22,10 +24,12 @@ expect_crash() {
   shift
   expect_exit 3 "$@"
   expect_text errors "$message"
+  expect_report < /dev/null
   expect_nothing_released
 }
 
 expect_crash 'exited with code 7' sh -c 'touch out/a.png; exit 7'
+[ "$(stat -c %a run)" = 700 ] || fail "a crash left the --into folder open"
 expect_crash 'killed by signal 11' sh -c 'touch out/a.png; kill -SEGV $$'
 expect_crash "couldn't be started" ./missing
 expect_crash 'time limit' --timeout 200ms sleep 60
@@ -56,8 +60,18 @@ setsid sh -c "while kill -0 $$; do sleep 0.1; done; sleep 0.2; $1" &
 END
 chmod +x daemon
 expect_exit 1 ./daemon 'cat in/a.dcm >> out/a.png'
-expect_released 'b.png f 644'
+expect_released 'b.png f 640'
 expect_crash 'left running was killed by signal 11' ./daemon 'kill -SEGV $$'
+
+# A helper's failure isn't seen if its parent waited for it, as a shell does for a pipeline.
+expect_exit 0 sh -c '(exit 1) & wait $!; sh -c "echo half; kill -KILL \$\$" | cat > out/a.png'
+expect_report <<'END'
+released file   0600 "out/a.png": it's listed and has no marker, so it gets the policy's mode 0640
+1 released, 0 repaired, 0 withheld
+END
+
+# If nobody waited for it, it's a crash, even though it ended before its parent.
+expect_crash 'left running exited with code 1' sh -c 'echo x > out/a.png; (sleep 0.3; exit 1) & exec sleep 1'
 
 # A relay of short-lived processes, each of which starts the next and exits.
 cat > relay <<'END'
@@ -66,7 +80,7 @@ if [ "$1" = 0 ]; then touch out/last.png; else "$0" $(($1 - 1)) & fi
 END
 chmod +x relay
 expect_exit 0 ./relay 300
-expect_released 'last.png f 644'
+expect_released 'last.png f 640'
 
 # Nothing outlives a crash.
 expect_crash 'exited with code 1' sh -c 'setsid sleep 60 & echo $! > tmp/pid; exit 1'
@@ -118,7 +132,7 @@ wait "$wrapper" || code=$?
 exec 3>&-
 [ "$code" = 1 ] || fail "an open file gave exit code $code"
 expect_text report '"out/a.png": another process still has it open'
-expect_released 'b.png f 644'
+expect_released 'b.png f 640'
 
 # Here bash makes cat a child of the wrapper, which mustn't wait for it.
 rm -rf run

@@ -93,3 +93,22 @@ expect_exit 2 --policy scans/a.dcm true
 expect_exit 2 --into scans/run true
 expect_exit 2 --into elsewhere true
 [ ! -e scans/run ] && [ -e elsewhere/a.png ] || fail "a refused run changed something"
+
+# The whole report on a converter that's careless in many ways at once.
+set_policy "$jane" '{"pattern": "*.png", "mode": "0644"}, {"pattern": "*.csv", "mode": "0660"}' \
+  '"folder_mode": "0750"'
+set_input 'echo DOE^JANE pixels > scan.dcm'
+expect_exit 1 sh -c 'cd out; mkdir -m 777 d; echo x > d/a.png; ln d/a.png d/b.csv
+  echo x > locked.png; chmod 0 locked.png; echo x > tool.png; chmod 4700 tool.png; mkfifo pipe.png
+  echo more >> ../in/scan.dcm; echo x > late.png; setsid sh -c "sleep 0.3; cat ../in/scan.dcm >> late.png" &'
+expect_report <<'END'
+withheld file   0600 "in/scan.dcm": it contains the marker "DOE^JANE"; it isn't in out/
+repaired folder 0777 "out/d": it holds released results, but its mode was too broad, and is now 0750
+released file   0600 "out/d/a.png": it's listed and has no marker, so it gets the policy's mode 0640
+released file   0600 "out/d/b.csv" (hard link to "out/d/a.png"): it's listed and has no marker, so it gets the policy's mode 0640
+withheld file   0600 "out/late.png": it contains the marker "DOE^JANE"
+released file   0000 "out/locked.png": it's listed and has no marker, so it gets the policy's mode 0644
+withheld pipe   0600 "out/pipe.png": a pipe is never released
+withheld file   4700 "out/tool.png": it's set-user-ID or set-group-ID
+3 released, 1 repaired, 4 withheld
+END
