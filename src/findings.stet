@@ -28,3 +28,6 @@ pub data Findings {
   marked_entries: List<MarkedEntry> = [],
   fault: Fault? = none,
 }
+
+// A policy may list a marker twice, but a file is only said to contain it once.
+pub fn Findings.of(markers: [Marker]) -> Findings { Findings { markers: Set.of(markers).keys() } }

@@ -1,9 +1,8 @@
 // What was found in the converter's working folder.
 import system
 import unix
-import ./findings { Fault, MarkedEntry }
+import ./findings { Findings }
 import ./links { Target }
-import ./markers { Marker }
 import ./modes { Mode }
 
 // One inode, with every name that it has in the working folder, such as out/a.png. So what's known
@@ -12,10 +11,8 @@ pub data Item {
   names: List<Text>,
   kind: Kind,
   mode: Mode = 0o600,
-  // The markers in a file's contents at any level of packing, or in a link's target.
-  markers: List<Marker> = [],
-  marked_entries: List<MarkedEntry> = [],
-  fault: Fault? = none,
+  // What was found in a file's contents, or in a link's target.
+  findings: Findings = Findings {},
   // It has more hard links than names. Such a file isn't opened, so its markers aren't known.
   is_linked_outside: Bool = false,
   has_writer: Bool = false,
@@ -39,7 +36,7 @@ pub fn Item.as_source(self, name: Str) -> Source {
 }
 
 pub fn Item.has_unsearched_part(self) -> Bool {
-  @fault is some(fault) and (fault.kind.limits_search() or fault.hides_another)
+  @findings.fault is some(fault) and (fault.kind.limits_search() or fault.hides_another)
 }
 
 pub type Kind = file | link(Target) | folder | special(Special)

@@ -85,7 +85,7 @@ pub fn Reader.finish(take self) -> Findings {
     hides_another: @is_limited and not first.kind.limits_search(),
   })
 
-  Findings { markers, marked_entries, fault }
+  Findings { ..Findings.of(markers), marked_entries, fault }
 }
 
 // Only the first fault is kept.

@@ -138,7 +138,7 @@ fn explain(reason: Reason) -> Text {
 fn place_of(reason: Reason, item: Item) -> Text {
   entry: Text? = match reason {
     :marker_in_contents(marker) =>
-      item.marked_entries.first_where(marked => marked.marker == marker)?.name
+      item.findings.marked_entries.first_where(marked => marked.marker == marker)?.name
     :fault(fault) => fault.entry
     else => none
   }

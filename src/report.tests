@@ -1,4 +1,4 @@
-import ./findings { Fault, MarkedEntry }
+import ./findings { Fault, Findings, MarkedEntry }
 import ./policy { Policy }
 
 fn report_on(found: [Item], given: [Item] = []) -> Report {
@@ -10,7 +10,12 @@ fn file(name: Str) -> Item { Item { names: [name], kind: :file } }
 
 test "each name has a line with its reasons, in the order of the names" {
   report = report_on([
-    Item { names: ["tmp/copy", "out/c.png"], kind: :file, mode: 0o644, markers: ["DOE"] },
+    Item {
+      names: ["tmp/copy", "out/c.png"],
+      kind: :file,
+      mode: 0o644,
+      findings: Findings { markers: ["DOE"] },
+    },
     Item { ..file("out/b.png"), mode: 0o666 },
     file("out/a.png"),
   ])
@@ -27,9 +32,11 @@ test "each name has a line with its reasons, in the order of the names" {
 test "markers come first, then the fault, and each names its entry if it has one" {
   item = Item {
     ..file("out/a.tar"),
-    markers: ["DOE", "ROE"],
-    marked_entries: [MarkedEntry { marker: "ROE", name: "a\"\n" }],
-    fault: Fault { kind: :unsafe_to_unpack, entry: "../b" },
+    findings: Findings {
+      markers: ["DOE", "ROE"],
+      marked_entries: [MarkedEntry { marker: "ROE", name: "a\"\n" }],
+      fault: Fault { kind: :unsafe_to_unpack, entry: "../b" },
+    },
   }
 
   expect report_on([item]).text_lines()[0].split_text("; ").list() == [

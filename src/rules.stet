@@ -39,8 +39,8 @@ pub type Reason =
 spec fn is_safe(policy: Policy, item: Item, decision: Decision) -> Bool {
   if decision.verdict is :withheld(reasons) { return not reasons.is_empty() }
   path = result_path(decision.name) else return false
-  item.markers.is_empty()
-    and item.fault is none
+  item.findings.markers.is_empty()
+    and item.findings.fault is none
     and policy.markers.found_in_name(decision.name).is_empty()
     and not item.is_linked_outside
     and not item.has_writer
@@ -93,8 +93,8 @@ spec fn is_clean_result(policy: Policy, item: Item, name: Str) -> Bool {
 spec fn is_clean_file(item: Item) -> Bool {
   item.kind is :file
     and (item.mode & 0o6000) == 0
-    and item.markers.is_empty()
-    and item.fault is none
+    and item.findings.markers.is_empty()
+    and item.findings.fault is none
     and not item.is_linked_outside
     and not item.has_writer
 }
@@ -133,8 +133,8 @@ spec fn is_allowed(policy: Policy, name: Str, mode: Permissions) -> Bool {
 // The reasons that hold for this name whatever kind of thing it is.
 fn objections(policy: Policy, item: Item, name: Str) -> List<Reason> {
   claim result.is_empty()
-    == (item.markers.is_empty()
-      and item.fault is none
+    == (item.findings.markers.is_empty()
+      and item.findings.fault is none
       and policy.markers.found_in_name(name).is_empty()
       and not item.is_linked_outside
       and not item.has_writer
@@ -142,8 +142,8 @@ fn objections(policy: Policy, item: Item, name: Str) -> List<Reason> {
 
   claim not result.has(:unlisted)
 
-  var reasons = item.markers.map(marker => Reason.marker_in_contents(marker))
-  if item.fault is some(fault) { reasons.push(:fault(fault)) }
+  var reasons = item.findings.markers.map(marker => Reason.marker_in_contents(marker))
+  if item.findings.fault is some(fault) { reasons.push(:fault(fault)) }
   reasons += policy.markers.found_in_name(name).map(marker => Reason.marker_in_name(marker))
   if item.is_linked_outside { reasons.push(:linked_outside) }
   if item.has_writer { reasons.push(:still_open) }
@@ -377,7 +377,9 @@ pub proof fn nothing_leaks(policy: Policy, found: [Item]) {
   require every rule in policy.rules { (rule.mode & 0o007) == 0 }
   claim every ruling in decide(policy, found) {
     every decision in ruling.decisions {
-      if decision.verdict is :file(mode) { (mode & 0o7007) == 0 and ruling.item.markers.is_empty() }
+      if decision.verdict is :file(mode) {
+        (mode & 0o7007) == 0 and ruling.item.findings.markers.is_empty()
+      }
     }
   }
 
@@ -392,7 +394,7 @@ pub proof fn nothing_leaks(policy: Policy, found: [Item]) {
 pub proof fn no_marker_leaks(policy: Policy, found: [Item]) {
   claim every ruling in decide(policy, found) {
     every decision in ruling.decisions {
-      if ruling.item.markers.size + policy.markers.found_in_name(decision.name).size > 0 {
+      if ruling.item.findings.markers.size + policy.markers.found_in_name(decision.name).size > 0 {
         decision.verdict is :withheld(_)
       }
     }
@@ -403,7 +405,7 @@ pub proof fn no_marker_leaks(policy: Policy, found: [Item]) {
 pub proof fn nothing_unread_leaks(policy: Policy, found: [Item]) {
   claim every ruling in decide(policy, found) {
     every decision in ruling.decisions {
-      if ruling.item.fault is not none { decision.verdict is :withheld(_) }
+      if ruling.item.findings.fault is not none { decision.verdict is :withheld(_) }
     }
   }
 }
@@ -449,7 +451,9 @@ pub proof fn no_copy_is_broader(policy: Policy, found: [Item], narrow: Rule, nam
 pub proof fn no_copy_leaks(policy: Policy, found: [Item], name: Text) {
   require every item in found {
     if item.names.has(name) {
-      not item.markers.is_empty() or item.fault is not none or item.is_linked_outside
+      not item.findings.markers.is_empty()
+        or item.findings.fault is not none
+        or item.is_linked_outside
     }
   }
 

@@ -1,3 +1,7 @@
+import ./findings { Findings }
+
+const marked = Findings { markers: ["DOE"] }
+
 const policy_text = `
   {
     "markers": ["DOE"],
@@ -37,7 +41,7 @@ test "each fault withholds a file" {
 
 test "a marker withholds a file under all its names" {
   found =
-    verdicts([Item { names: ["in/a", "out/a.png", "out/b.csv"], kind: :file, markers: ["DOE"] }])
+    verdicts([Item { names: ["in/a", "out/a.png", "out/b.csv"], kind: :file, findings: marked }])
   expect found["in/a"] == :withheld([:marker_in_contents("DOE"), :not_a_result])
   expect found[each("out/a.png", "out/b.csv")] == :withheld([:marker_in_contents("DOE")])
 }
@@ -59,7 +63,7 @@ fn verdict_on_link_to(target: Str) -> Verdict {
     link("out/new/latest.png", target),
     link("out/alias.png", "a.png"),
     link("out/etc", "/etc"),
-    Item { ..file("out/marked.png"), markers: ["DOE"] },
+    Item { ..file("out/marked.png"), findings: marked },
     file("out/a.png"),
     file("tmp/a.png"),
   ])
@@ -125,8 +129,8 @@ test "a link isn't copied if anything but a missing pattern is wrong with its ta
   name = each("a.png", "a.tmp")
   clean = file("out/{name}")
   target = each(
-    Item { ..clean, markers: ["DOE"] },
-    Item { ..clean, fault: Fault { kind: :damaged } },
+    Item { ..clean, findings: marked },
+    Item { ..clean, findings: Findings { fault: Fault { kind: :damaged } } },
     Item { ..clean, is_linked_outside: true },
     Item { ..clean, has_writer: true },
     Item { ..clean, mode: 0o4600 },

@@ -57,9 +57,7 @@ fn examine(work: io.Folder, inode: Inode, policy: Policy) -> Item {
   }
 
   claim if succeeds and unpack.search called {
-    last unpack.search returned inside
-      and result.fault == inside.fault
-      and every marker in inside.markers { result.markers.has(marker) }
+    last unpack.search returned inside and result.findings == inside
   }
 
   name = inode.names[0]
@@ -71,7 +69,10 @@ fn examine(work: io.Folder, inode: Inode, policy: Policy) -> Item {
     stamp: Stamp.of(inode.metadata),
   }
 
-  if item.kind is :link(target) { item.markers = policy.markers.found_in_name(target.text()) }
+  if item.kind is :link(target) {
+    item.findings = Findings { markers: policy.markers.found_in_name(target.text()) }
+  }
+
   if item.kind is :file and not item.is_linked_outside {
     restore_access(work, name, inode.metadata, 0o400)
 
@@ -79,15 +80,12 @@ fn examine(work: io.Folder, inode: Inode, policy: Policy) -> Item {
     item.has_writer = work.is_open_for_writing(name) is some(true)
     file = work.open(name)
     contents = read_contents(file, policy.markers, _ => {})
-    findings = if contents.is_packed {
+    item.findings = if contents.is_packed {
       unpack.search(file, policy)
     } else {
-      Findings { markers: contents.markers }
+      Findings.of(contents.markers)
     }
 
-    item.markers = Set.of(findings.markers).keys()
-    item.marked_entries = findings.marked_entries
-    item.fault = findings.fault
     item.checksum = contents.checksum
   }
 

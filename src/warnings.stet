@@ -1,5 +1,6 @@
 // Findings that decide nothing, but that the reader of a clean report should know of.
 import json { quote }
+import ./findings { Findings }
 import ./items { Item, result_path }
 import ./markers { Marker }
 import ./modes { Mode, octal }
@@ -9,10 +10,10 @@ import ./policy { Rule }
 pub fn about_input(markers: [Marker], given: [Item]) -> List<Text> {
   var warnings = List<Text>(), planted = Set<Marker>()
   for item in given {
-    planted.extend(item.markers)
+    planted.extend(item.findings.markers)
     if item.has_unsearched_part() {
       warnings.push("{quote(item.names[0])} couldn't be searched in full")
-    } else if item.kind is :file and item.markers.is_empty() {
+    } else if item.kind is :file and item.findings.markers.is_empty() {
       warnings.push(
         "{quote(item.names[0])} contains no marker, so a copy of it wouldn't be noticed"
       )
@@ -88,7 +89,7 @@ fn applies_to(rule: Rule, item: Item) -> Bool {
 test "unmarked inputs and unused markers are pointed out" {
   given = [
     Item { names: ["in"], kind: :folder },
-    Item { names: ["in/a"], kind: :file, markers: ["DOE"] },
+    Item { names: ["in/a"], kind: :file, findings: Findings { markers: ["DOE"] } },
     Item { names: ["in/b"], kind: :file },
   ]
   expect about_input(["DOE"], given[..2]).is_empty()
