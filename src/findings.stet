@@ -1,6 +1,20 @@
 // What a search of one file's contents found, at any level of packing.
 import ./markers { Marker }
 
+pub data Findings {
+  markers: List<FoundMarker> = [],
+  // Only the first fault is kept.
+  fault: Fault? = none,
+  // Whether any fault, even a later one, kept the search from some of the file.
+  has_unsearched_part: Bool = false,
+}
+
+// `entry` is the first entry of the outermost archive that has the marker, if any does.
+pub data FoundMarker { marker: Marker, entry: Text? = none }
+
+// `entry` is the entry of the outermost archive that the fault is in, if it's in one.
+pub data Fault { kind: FaultKind, entry: Text? = none }
+
 pub type FaultKind =
   | damaged
   | encrypted
@@ -12,22 +26,7 @@ pub type FaultKind =
 // Whether a file with this fault may have a marker that the search couldn't see.
 pub fn FaultKind.limits_search(self) -> Bool { self is not :unsafe_to_unpack }
 
-// A file's first fault. An entry, here and below, is one of the outermost archive.
-pub data Fault {
-  kind: FaultKind,
-  entry: Text? = none,
-  // This fault doesn't limit the search, but another one in the file does.
-  hides_another: Bool = false,
+// The findings for something that isn't packed, and so has no entries or faults.
+pub fn Findings.of(markers: [Marker]) -> Findings {
+  Findings { markers: markers.map(marker => FoundMarker { marker }) }
 }
-
-// The first entry that has this marker.
-pub data MarkedEntry { marker: Marker, name: Text }
-
-pub data Findings {
-  markers: List<Marker> = [],
-  marked_entries: List<MarkedEntry> = [],
-  fault: Fault? = none,
-}
-
-// A policy may list a marker twice, but a file is only said to contain it once.
-pub fn Findings.of(markers: [Marker]) -> Findings { Findings { markers: Set.of(markers).keys() } }

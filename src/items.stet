@@ -35,10 +35,6 @@ pub fn Item.as_source(self, name: Str) -> Source {
   Source { name, stamp: @stamp, checksum: @checksum }
 }
 
-pub fn Item.has_unsearched_part(self) -> Bool {
-  @findings.fault is some(fault) and (fault.kind.limits_search() or fault.hides_another)
-}
-
 pub type Kind = file | link(Target) | folder | special(Special)
 
 pub type Special = pipe | socket | device

@@ -92,6 +92,9 @@ fn Markers.found_in(self, bytes: [u8]) -> List<Marker> {
   scan.found()
 }
 
+// A policy may list a marker twice, and a search then finds both. A file's findings have it once.
+pub fn without_repeats(found: [Marker]) -> List<Marker> { Set.of(found).keys() }
+
 // A search of one file. `tail` is the end of what was added, where a marker may have begun.
 pub type Scan { markers: read Markers, tail: List<u8> = [], positions: Set<Size> = Set() }
 

@@ -2,7 +2,8 @@
 import crc
 import io
 import cursor/low_bits
-import ./findings { Fault, FaultKind, Findings, MarkedEntry }
+import ./findings { Fault, FaultKind, Findings, FoundMarker }
+import ./markers { Marker }
 import ./policy { Policy }
 import ./unpack
 
@@ -13,9 +14,18 @@ pub fn searched(bytes: [u8], limit: Size = 10_000_000) -> Findings {
   unpack.search(io.open("file"), Policy { ..policy, max_unpacked_bytes: limit })
 }
 
-// What's found when DOE is in this entry.
+// What's found in a file that has these markers outside any entry, and no fault but this one.
+pub fn found_only(markers: [Marker] = [], fault: Fault? = none) -> Findings {
+  Findings {
+    markers: markers.map(marker => FoundMarker { marker }),
+    fault,
+    has_unsearched_part: fault is some(only) and only.kind is not :unsafe_to_unpack,
+  }
+}
+
+// The same, when DOE is in this entry.
 pub fn marked_in(name: Str, fault: Fault? = none) -> Findings {
-  Findings { markers: ["DOE"], marked_entries: [MarkedEntry { marker: "DOE", name }], fault }
+  Findings { ..found_only([], fault), markers: [FoundMarker { marker: "DOE", entry: name }] }
 }
 
 pub fn fault_in(name: Str, kind: FaultKind) -> Fault { Fault { kind, entry: name } }

@@ -7,10 +7,10 @@ import crc
 import io
 import streams
 import system
-import ./findings { Fault, FaultKind, Findings, MarkedEntry }
+import ./findings { Fault, FaultKind, Findings, FoundMarker }
 import ./gzip
 import ./inflate { Inflater }
-import ./markers { Marker, Markers, Scan }
+import ./markers { Marker, Markers, Scan, without_repeats }
 import ./zip_records
 
 const piece_size = 64 * 1024
@@ -61,8 +61,7 @@ pub type Reader {
   found: Set<Marker> = Set(),
   first_entry_with: Map<Marker, Text> = Map(),
   pub readonly fault: Fault? = none,
-  // Whether any fault so far has limited the search, even one that isn't kept.
-  pub readonly is_limited: Bool = false,
+  pub readonly has_unsearched_part: Bool = false,
 }
 
 pub fn Reader.new(file: io.File, markers: Markers, max_unpacked: Size) -> Reader {
@@ -77,23 +76,20 @@ pub fn Reader.new(file: io.File, markers: Markers, max_unpacked: Size) -> Reader
 
 pub fn Reader.finish(take self) -> Findings {
   @skip_rest()
-  markers = @markers.all.filter(marker => @found.has(marker))
-  marked_entries =
-    markers.filter_map(marker => MarkedEntry { marker, name: try @first_entry_with.get(marker) })
-  fault = @fault.map(first => Fault {
-    ..first,
-    hides_another: @is_limited and not first.kind.limits_search(),
-  })
-
-  Findings { ..Findings.of(markers), marked_entries, fault }
+  found = without_repeats(@markers.all.filter(marker => @found.has(marker)))
+  Findings {
+    markers: found.map(marker => FoundMarker { marker, entry: @first_entry_with.get(marker) }),
+    fault: @fault,
+    has_unsearched_part: @has_unsearched_part,
+  }
 }
 
 // Only the first fault is kept.
 pub fn Reader.note(edit self, kind: FaultKind) {
   claim @fault is not none
-  claim @is_limited == (old @is_limited or kind is not :unsafe_to_unpack)
+  claim @has_unsearched_part == (old @has_unsearched_part or kind is not :unsafe_to_unpack)
 
-  if kind.limits_search() { @is_limited = true }
+  if kind.limits_search() { @has_unsearched_part = true }
   if @fault is not none { return }
   has_entry = @is_in_entry() and kind is not :too_large(_)
   @fault = Fault { kind, entry: if has_entry { @entry?.name } else { none } }

@@ -89,8 +89,7 @@ pub fn Report.text_lines(self) -> List<Text> {
 
 fn line_for(item: Item, decision: Decision) -> Line {
   (outcome, why) = match decision.verdict {
-    :withheld(reasons) =>
-      (Outcome.withheld, reasons.map(reason => explain(reason) + place_of(reason, item)).join("; "))
+    :withheld(reasons) => (Outcome.withheld, reasons.map(explain).join("; "))
     :link(route) => (Outcome.released, "it leads to the released file {quote(route.target())}")
     :copied_link(source, mode) => (
       Outcome.released,
@@ -116,8 +115,9 @@ fn explain_release(why: Str, found: u16, allowed: u16) -> (Outcome, Text) {
 
 fn explain(reason: Reason) -> Text {
   match reason {
-    :marker_in_contents(marker) => "it contains the marker {quote(marker)}"
-    :fault(fault) => explain_fault(fault.kind)
+    :marker_in_contents(found) =>
+      "it contains the marker {quote(found.marker)}" + entry_note(found.entry)
+    :fault(fault) => explain_fault(fault.kind) + entry_note(fault.entry)
     :marker_in_name(marker) => "its path has the marker {quote(marker)}"
     :linked_outside => "it has a hard link outside the working folder, so it wasn't opened"
     :still_open => "another process still has it open for writing"
@@ -135,14 +135,7 @@ fn explain(reason: Reason) -> Text {
 }
 
 // Says which entry of an archive to look in, if there's one.
-fn place_of(reason: Reason, item: Item) -> Text {
-  entry: Text? = match reason {
-    :marker_in_contents(marker) =>
-      item.findings.marked_entries.first_where(marked => marked.marker == marker)?.name
-    :fault(fault) => fault.entry
-    else => none
-  }
-
+fn entry_note(entry: Text?) -> Text {
   if entry is some(name) { " (entry {quote(name)})" } else { "" }
 }
 

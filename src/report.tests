@@ -1,4 +1,4 @@
-import ./findings { Fault, Findings, MarkedEntry }
+import ./findings { Fault, Findings, FoundMarker }
 import ./policy { Policy }
 
 fn report_on(found: [Item], given: [Item] = []) -> Report {
@@ -14,7 +14,7 @@ test "each name has a line with its reasons, in the order of the names" {
       names: ["tmp/copy", "out/c.png"],
       kind: :file,
       mode: 0o644,
-      findings: Findings { markers: ["DOE"] },
+      findings: Findings.of(["DOE"]),
     },
     Item { ..file("out/b.png"), mode: 0o666 },
     file("out/a.png"),
@@ -33,8 +33,7 @@ test "markers come first, then the fault, and each names its entry if it has one
   item = Item {
     ..file("out/a.tar"),
     findings: Findings {
-      markers: ["DOE", "ROE"],
-      marked_entries: [MarkedEntry { marker: "ROE", name: "a\"\n" }],
+      markers: [FoundMarker { marker: "DOE" }, FoundMarker { marker: "ROE", entry: "a\"\n" }],
       fault: Fault { kind: :unsafe_to_unpack, entry: "../b" },
     },
   }

@@ -1,5 +1,5 @@
 // Decides what's released, and with which permissions. Nothing here touches the disk.
-import ./findings { Fault }
+import ./findings { Fault, FoundMarker }
 import ./items { Item, Source, Special, result_path }
 import ./links { Route }
 import ./markers { Marker }
@@ -19,7 +19,7 @@ pub type Verdict =
   | folder(Permissions)
 
 pub type Reason =
-  | marker_in_contents(Marker)
+  | marker_in_contents(FoundMarker)
   | fault(Fault)
   | marker_in_name(Marker)
   | linked_outside
@@ -142,7 +142,7 @@ fn objections(policy: Policy, item: Item, name: Str) -> List<Reason> {
 
   claim not result.has(:unlisted)
 
-  var reasons = item.findings.markers.map(marker => Reason.marker_in_contents(marker))
+  var reasons = item.findings.markers.map(found => Reason.marker_in_contents(found))
   if item.findings.fault is some(fault) { reasons.push(:fault(fault)) }
   reasons += policy.markers.found_in_name(name).map(marker => Reason.marker_in_name(marker))
   if item.is_linked_outside { reasons.push(:linked_outside) }

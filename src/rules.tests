@@ -1,6 +1,7 @@
 import ./findings { Findings }
 
-const marked = Findings { markers: ["DOE"] }
+const doe = FoundMarker { marker: "DOE" }
+const marked = Findings { markers: [doe] }
 
 const policy_text = `
   {
@@ -42,8 +43,8 @@ test "each fault withholds a file" {
 test "a marker withholds a file under all its names" {
   found =
     verdicts([Item { names: ["in/a", "out/a.png", "out/b.csv"], kind: :file, findings: marked }])
-  expect found["in/a"] == :withheld([:marker_in_contents("DOE"), :not_a_result])
-  expect found[each("out/a.png", "out/b.csv")] == :withheld([:marker_in_contents("DOE")])
+  expect found["in/a"] == :withheld([:marker_in_contents(doe), :not_a_result])
+  expect found[each("out/a.png", "out/b.csv")] == :withheld([:marker_in_contents(doe)])
 }
 
 test "a clean file's hard links get a mode that suits them all" {

@@ -8,7 +8,7 @@ import xxh { Xxh64 }
 import ./findings { Findings }
 import ./items { Item, Kind, Stamp }
 import ./links { Target }
-import ./markers { Marker, Markers }
+import ./markers { Marker, Markers, without_repeats }
 import ./modes { Mode }
 import ./policy { Policy }
 import ./unpack
@@ -70,7 +70,7 @@ fn examine(work: io.Folder, inode: Inode, policy: Policy) -> Item {
   }
 
   if item.kind is :link(target) {
-    item.findings = Findings { markers: policy.markers.found_in_name(target.text()) }
+    item.findings = Findings.of(policy.markers.found_in_name(target.text()))
   }
 
   if item.kind is :file and not item.is_linked_outside {
@@ -83,7 +83,7 @@ fn examine(work: io.Folder, inode: Inode, policy: Policy) -> Item {
     item.findings = if contents.is_packed {
       unpack.search(file, policy)
     } else {
-      Findings.of(contents.markers)
+      Findings.of(without_repeats(contents.markers))
     }
 
     item.checksum = contents.checksum

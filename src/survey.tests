@@ -1,5 +1,5 @@
 import system { FakeDisk }
-import ./packing
+import ./packing { found_only, gzipped }
 
 with Fs, Disk, FileInfo, FileControl = FakeDisk.new()
 
@@ -18,7 +18,7 @@ test "hard links are one item, with a marker that's deep in the file" {
 
   item = surveyed(work, "out/series/a.png")
   expect item.names == ["copy", "out/series/a.png"]
-  expect item.findings.markers == ["DOE"] and not item.is_linked_outside
+  expect item.findings == found_only(["DOE"]) and not item.is_linked_outside
 }
 
 test "a file that's hard-linked from outside is neither read nor changed" {
@@ -42,7 +42,7 @@ test "symbolic links aren't followed" {
 
   expect surveyed(work, "folder").kind == :link(:written("../elsewhere"))
   expect surveyed(work, "file").findings.markers.is_empty()
-  expect surveyed(work, "named").findings.markers == ["DOE"]
+  expect surveyed(work, "named").findings == found_only(["DOE"])
 }
 
 test "a mode of 0000 hides nothing, and is reported as it was found" {
@@ -52,7 +52,7 @@ test "a mode of 0000 hides nothing, and is reported as it was found" {
   for name in ["locked/a", "locked"] { file_details.set_metadata(work, name, mode: 0) }
 
   item = surveyed(work, "locked/a")
-  expect item.mode == 0 and item.findings.markers == ["DOE"]
+  expect item.mode == 0 and item.findings == found_only(["DOE"])
 }
 
 test "an unreadable hard link in a sticky, open folder is still scanned" {
@@ -62,7 +62,7 @@ test "an unreadable hard link in a sticky, open folder is still scanned" {
   file_details.make_hard_link_in(work, "tmp/a", "tmp/b")
   file_details.set_metadata(work, "tmp", mode: 0o1777)
 
-  expect surveyed(work, "tmp/b").findings.markers == ["DOE"]
+  expect surveyed(work, "tmp/b").findings == found_only(["DOE"])
 }
 
 test "a named pipe and a file that's still being written are noticed" {
@@ -78,9 +78,7 @@ test "a named pipe and a file that's still being written are noticed" {
 
 test "a marker that the policy lists twice is given once" {
   work = io.Folder.open_or_create("work")
-  work.save("a", each(copy "DOE".bytes, packing.gzipped("DOE")))
-  expect survey(
-    work,
-    Policy.parse(`{"markers": ["DOE", "DOE"], "release": []}`),
-  )[0].findings.markers == ["DOE"]
+  work.save("a", each(copy "DOE".bytes, gzipped("DOE")))
+  expect survey(work, Policy.parse(`{"markers": ["DOE", "DOE"], "release": []}`))[0].findings
+    == found_only(["DOE"])
 }

@@ -1,7 +1,7 @@
 import system { FakeDisk }
-import ./findings { Fault, Findings, MarkedEntry }
+import ./findings { Fault, Findings, FoundMarker }
 import ./packing {
-  TarHeader, fault_in, flipped, gzipped, marked_in, searched, tar_file, tarred, zeros,
+  TarHeader, fault_in, flipped, found_only, gzipped, marked_in, searched, tar_file, tarred, zeros,
 }
 
 with Fs, Disk, FileInfo, FileControl = FakeDisk.new()
@@ -35,11 +35,7 @@ test "each marker is given with the first outermost entry that has it" {
     tar_file("d", "DOE ROE"),
   ])
   expect searched(each(copy bytes, gzipped(bytes))) == Findings {
-    markers: ["DOE", "ROE"],
-    marked_entries: [
-      MarkedEntry { marker: "DOE", name: "c" },
-      MarkedEntry { marker: "ROE", name: "b" },
-    ],
+    markers: [FoundMarker { marker: "DOE", entry: "c" }, FoundMarker { marker: "ROE", entry: "b" }],
   }
 }
 
@@ -55,8 +51,7 @@ test "a long name is the one that's searched and reported" {
 
 test "an entry's own pax header is part of it, and a global one isn't" {
   expect searched(tarred([pax("comment", "DOE"), tar_file("a", "")])) == marked_in("a")
-  expect searched(tarred([pax("comment", "DOE", 'g'), tar_file("a", "")]))
-    == Findings { markers: ["DOE"] }
+  expect searched(tarred([pax("comment", "DOE", 'g'), tar_file("a", "")])) == found_only(["DOE"])
 }
 
 test "a size may be given in binary or by a pax header" {
@@ -86,7 +81,7 @@ test "every name of an entry has to be safe, but for one that was cut to fit" {
     pax("path", "/a", 'g') + long_name("a") + tar_file("a", ""),
     pax("path", "a") + tar_file("../a", ""),
   )
-  expect searched(tarred([entry])).fault == fault_in("a", :unsafe_to_unpack)
+  expect searched(tarred([entry])) == found_only(fault: fault_in("a", :unsafe_to_unpack))
   expect searched(tarred([long_name("a/..b"), tar_file("a/..", "")])) == Findings {}
 }
 

@@ -1,6 +1,6 @@
 import system { FakeDisk }
 import ./findings { Fault }
-import ./packing { gzipped, searched, zeros }
+import ./packing { found_only, gzipped, searched, zeros }
 
 with Fs, Disk, FileInfo, FileControl = FakeDisk.new()
 
@@ -10,8 +10,8 @@ fn nested(levels: Size, bytes: [u8]) -> List<u8> {
 
 test "eight levels are opened, and a ninth isn't" {
   expect searched(nested(8, "pixels")) == Findings {}
-  expect searched(nested(8, "DOE")) == Findings { markers: ["DOE"] }
-  expect searched(nested(9, "DOE")) == Findings { fault: Fault { kind: :nested_too_deeply } }
+  expect searched(nested(8, "DOE")) == found_only(["DOE"])
+  expect searched(nested(9, "DOE")) == found_only(fault: Fault { kind: :nested_too_deeply })
 }
 
 test "other compression is a fault at any level, and its bytes are still searched" {
@@ -24,7 +24,7 @@ test "other compression is a fault at any level, and its bytes are still searche
     concat(["Rar!", [0x1a, 0x07, 1, 0]]),
   )
   expect searched(nested(each(0, 1, 8), concat([signature, "DOE"])))
-    == Findings { markers: ["DOE"], fault: Fault { kind: :unsupported_compression } }
+    == found_only(["DOE"], fault: Fault { kind: :unsupported_compression })
 }
 
 test "what only resembles packed data, or has it further in, is left as it is" {
@@ -45,11 +45,11 @@ test "the limit is on the total of all levels, and may be reached" {
 
 test "the search stops exactly at the limit" {
   bytes = gzipped("DOE ROE")
-  expect searched(bytes, 6) == Findings { markers: ["DOE"], fault: too_large(6) }
-  expect searched(bytes, 7) == Findings { markers: ["DOE", "ROE"] }
+  expect searched(bytes, 6) == found_only(["DOE"], fault: too_large(6))
+  expect searched(bytes, 7) == found_only(["DOE", "ROE"])
 }
 
 test "an outer level leaves some of the limit for a marker that comes early in an inner one" {
   expect searched(gzipped(gzipped("DOE") + zeros(5000)), 1000)
-    == Findings { markers: ["DOE"], fault: too_large(1000) }
+    == found_only(["DOE"], fault: too_large(1000))
 }

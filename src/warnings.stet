@@ -10,8 +10,8 @@ import ./policy { Rule }
 pub fn about_input(markers: [Marker], given: [Item]) -> List<Text> {
   var warnings = List<Text>(), planted = Set<Marker>()
   for item in given {
-    planted.extend(item.findings.markers)
-    if item.has_unsearched_part() {
+    for found in item.findings.markers { planted.add(found.marker) }
+    if item.findings.has_unsearched_part {
       warnings.push("{quote(item.names[0])} couldn't be searched in full")
     } else if item.kind is :file and item.findings.markers.is_empty() {
       warnings.push(
@@ -20,7 +20,7 @@ pub fn about_input(markers: [Marker], given: [Item]) -> List<Text> {
     }
   }
 
-  has_unsearched_part = given.any(item => item.has_unsearched_part())
+  has_unsearched_part = given.any(item => item.findings.has_unsearched_part)
   for marker in markers {
     if planted.has(marker) { continue }
     warnings.push(
@@ -89,7 +89,7 @@ fn applies_to(rule: Rule, item: Item) -> Bool {
 test "unmarked inputs and unused markers are pointed out" {
   given = [
     Item { names: ["in"], kind: :folder },
-    Item { names: ["in/a"], kind: :file, findings: Findings { markers: ["DOE"] } },
+    Item { names: ["in/a"], kind: :file, findings: Findings.of(["DOE"]) },
     Item { names: ["in/b"], kind: :file },
   ]
   expect about_input(["DOE"], given[..2]).is_empty()

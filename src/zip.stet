@@ -101,7 +101,7 @@ table can_follow(record: Record, last: Record) -> Bool {
 }
 
 fn Zip.remember(edit self, reader: Reader, offset: Size, take digest: u64?) {
-  if @fault_offset is none or not reader.is_limited { @seen.push(Seen { offset, digest }) }
+  if @fault_offset is none or not reader.has_unsearched_part { @seen.push(Seen { offset, digest }) }
 }
 
 // Notes a fault that has only come to light now, as the first unless the known one lies before it.

@@ -1,8 +1,8 @@
 import system { FakeDisk }
 import ./findings { Fault, Findings }
 import ./packing {
-  ZipEntry, ZipStyle, fault_in, flipped, gzipped, le, marked_in, searched, with_directory, zeros,
-  zipped,
+  ZipEntry, ZipStyle, fault_in, flipped, found_only, gzipped, le, marked_in, searched,
+  with_directory, zeros, zipped,
 }
 
 with Fs, Disk, FileInfo, FileControl = FakeDisk.new()
@@ -79,8 +79,8 @@ test "what zip read from its standard input isn't a pipe" {
 test "a link counts where its entry is, though only the directory shows it" {
   link = ZipEntry { name: "link", mode: 0o120777 }
   locked = ZipEntry { name: "locked", flags: 1 }
-  expect searched(zipped([link, locked, ZipEntry { ..link, name: "later" }])).fault
-    == Fault { ..fault_in("link", :unsafe_to_unpack), hides_another: true }
+  expect searched(zipped([link, locked, ZipEntry { ..link, name: "later" }]))
+    == Findings { fault: fault_in("link", :unsafe_to_unpack), has_unsearched_part: true }
   expect searched(zipped([locked, link])).fault == fault_in("locked", :encrypted)
   expect searched(zipped([locked, ZipEntry { name: "inner", contents: zipped([link]) }])).fault
     == fault_in("locked", :encrypted)
@@ -119,9 +119,9 @@ test "a listing that disagrees is noticed in an unsafe entry, and after one" {
     ZipEntry { ..unsafe, method: first_method }.listing(0),
     ZipEntry { ..clean(), method: second_method }.listing(unsafe.local().size),
   ])
-  expect searched(bytes).fault == Fault {
-    ..fault_in(unsafe.name, :unsafe_to_unpack),
-    hides_another: first_method != second_method,
+  expect searched(bytes) == Findings {
+    fault: fault_in(unsafe.name, :unsafe_to_unpack),
+    has_unsearched_part: first_method != second_method,
   }
 }
 
@@ -138,7 +138,7 @@ test "bytes that are in no part, or in two, are damage" {
     with_directory(local, [clean().listing(0), clean().listing(0)]),
     with_directory(holder.local(), [holder.listing(0), clean().listing(37)]),
   )
-  expect searched(bytes) == Findings { fault: damaged }
+  expect searched(bytes) == found_only(fault: damaged)
 }
 
 test "a zip that's joined to another is searched too" {
@@ -147,7 +147,7 @@ test "a zip that's joined to another is searched too" {
 
 test "a zip that's cut anywhere is damaged, and not just in one entry" {
   bytes = zipped([ZipEntry { ..clean(each(ZipStyle.all)), method: each(0, 8) }])
-  expect searched(bytes[..each(4..bytes.size)]) == Findings { fault: damaged }
+  expect searched(bytes[..each(4..bytes.size)]) == found_only(fault: damaged)
 }
 
 test "every byte of the end records is checked, but for their versions" {
@@ -163,5 +163,5 @@ test "every byte of the end records is checked, but for their versions" {
 test "only deflated entries count toward the limit" {
   expect searched(zipped([clean(), ZipEntry { ..clean(), method: 0 }, clean()]), 12) == Findings {}
   expect searched(zipped([clean(), clean(), marked()]), 11)
-    == Findings { fault: Fault { kind: :too_large(11) } }
+    == found_only(fault: Fault { kind: :too_large(11) })
 }
