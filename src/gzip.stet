@@ -13,7 +13,7 @@ const has_comment = 0x10
 const reserved = 0xe0
 
 pub fn search(edit reader: Reader, level: Size) {
-  skip_header(edit reader) catch Damaged(_) { return reader.note(:damaged) }
+  skip_header(edit reader) catch Damaged(_) { return reader.ledger.note(:damaged) }
   reader.open_compressed(:gzip_members)
   unpack.search_level(edit reader, level + 1)
   _ = reader.close_compressed()
@@ -24,16 +24,16 @@ pub fn go_to_next_member(edit reader: Reader, totals: Totals) -> Bool {
   {
     trailer = reader.read(8)
     if trailer.le32(0) != totals.crc or trailer.le32(4) != u32.wrap(totals.size) {
-      reader.note(:damaged)
+      reader.ledger.note(:damaged)
     }
 
     zeros = reader.skip_zeros()
     if reader.is_at_end() { return false }
-    if zeros > 0 { reader.note(:damaged) }
+    if zeros > 0 { reader.ledger.note(:damaged) }
     skip_header(edit reader)
     true
   } catch Damaged(_) {
-    reader.note(:damaged)
+    reader.ledger.note(:damaged)
     false
   }
 }
@@ -42,7 +42,7 @@ fn skip_header(edit reader: Reader) {
   var header = reader.read(10)
   if not header.starts_with(signature) { fail Damaged {} }
   flags = header[3]
-  if (flags & reserved) != 0 { reader.note(:damaged) }
+  if (flags & reserved) != 0 { reader.ledger.note(:damaged) }
   if (flags & has_extra) != 0 {
     header += reader.read(2)
     header += reader.read(header.load_le16(10))
@@ -61,6 +61,6 @@ fn skip_header(edit reader: Reader) {
   }
 
   if (flags & has_checksum) != 0 and reader.read(2).le16(0) != u16.wrap(checksum) {
-    reader.note(:damaged)
+    reader.ledger.note(:damaged)
   }
 }

@@ -6,11 +6,11 @@
 import crc
 import io
 import streams
-import system
-import ./findings { Fault, FaultKind, Findings, FoundMarker }
+import ./findings { Findings }
 import ./gzip
 import ./inflate { Inflater }
-import ./markers { Marker, Markers, Scan, without_repeats }
+import ./ledger { Ledger }
+import ./markers { Markers, Scan }
 import ./zip_records
 
 const piece_size = 64 * 1024
@@ -45,9 +45,6 @@ type Stream {
 // `fetched` sums that up. Its end is none until the zip descriptor that marks it has been found.
 type Part { reach: Int, end: Int?, fetched: Totals = Totals {} }
 
-// An entry of the outermost archive, which is in the stream at position `depth` of the list.
-type Entry { depth: Size, name: Text? = none, markers: Set<Marker> = Set() }
-
 pub type Reader {
   file: read io.File,
   file_size: Size,
@@ -55,79 +52,36 @@ pub type Reader {
   max_unpacked: Size,
   unpacked: Size = 0,
   // The file's own stream is first. The methods read the last.
-  streams: List<Stream>,
-  entry: Entry? = none,
-  open_entries: Size = 0,
-  found: Set<Marker> = Set(),
-  first_entry_with: Map<Marker, Text> = Map(),
-  pub readonly fault: Fault? = none,
-  pub readonly has_unsearched_part: Bool = false,
+  streams: List<Stream> = [],
+  pub ledger: Ledger,
 }
 
 pub fn Reader.new(file: io.File, markers: Markers, max_unpacked: Size) -> Reader {
-  Reader {
+  var reader = Reader {
     file,
     file_size: file.size(),
     markers,
     max_unpacked,
-    streams: [Stream { scan: markers.start_scan() }],
+    ledger: Ledger.new(markers),
   }
+
+  reader.push_stream(Stream { scan: markers.start_scan() })
+  reader
 }
 
 pub fn Reader.finish(take self) -> Findings {
   @skip_rest()
-  found = without_repeats(@markers.all.filter(marker => @found.has(marker)))
-  Findings {
-    markers: found.map(marker => FoundMarker { marker, entry: @first_entry_with.get(marker) }),
-    fault: @fault,
-    has_unsearched_part: @has_unsearched_part,
-  }
+  @ledger.findings()
 }
 
-// Only the first fault is kept.
-pub fn Reader.note(edit self, kind: FaultKind) {
-  claim @fault is not none
-  claim @has_unsearched_part == (old @has_unsearched_part or kind is not :unsafe_to_unpack)
-
-  if kind.limits_search() { @has_unsearched_part = true }
-  if @fault is not none { return }
-  has_entry = @is_in_entry() and kind is not :too_large(_)
-  @fault = Fault { kind, entry: if has_entry { @entry?.name } else { none } }
+fn Reader.push_stream(edit self, take stream: Stream) {
+  @streams.push(stream)
+  @ledger.set_depth(@streams.size)
 }
 
-// For a fault that lies before the one that was noted, but only shows later.
-pub fn Reader.replace_fault(edit self, kind: FaultKind) {
-  @fault = none
-  @note(kind)
-}
-
-fn Reader.note_markers(edit self, markers: [Marker]) {
-  @found.extend(markers)
-  if @is_in_entry() and edit @entry is some(entry) { entry.markers.extend(markers) }
-}
-
-// This is false while a gzip that's around the archive is being read.
-fn Reader.is_in_entry(self) -> Bool { @entry is some(entry) and entry.depth < @streams.size }
-
-// Markers from here to `end_entry` are in this entry, if it gets a name. So are faults, once it
-// has.
-pub fn Reader.begin_entry(edit self) {
-  if @open_entries == 0 { @entry = Entry { depth: @streams.size - 1 } }
-  @open_entries += 1
-}
-
-// The name is searched too, since a tar may hold it in two pieces.
-pub fn Reader.name_entry(edit self, bytes: [u8]) {
-  name = system.decode_file_name(bytes)
-  @note_markers(@markers.found_in_name(name))
-  if @open_entries == 1 and edit @entry is some(entry) { entry.name = name }
-}
-
-pub fn Reader.end_entry(edit self) {
-  @open_entries -= 1
-  if @open_entries == 0 and @entry.take() is some(entry) and entry.name is some(name) {
-    for marker in entry.markers { _ = @first_entry_with.get_or_insert(marker, name) }
-  }
+fn Reader.pop_stream(edit self) -> Stream {
+  @ledger.set_depth(@streams.size - 1)
+  @streams.pop() else panic("the file's stream is never closed")
 }
 
 fn Reader.top(self) -> edit Stream { @streams[@streams.size - 1] }
@@ -145,7 +99,7 @@ pub fn Reader.skip(edit self, count: Size) {
   edit stream = @streams[@streams.size - 1]
   stream.scan.add(stream.buffer.read(count))
   found = stream.scan.take_found()
-  @note_markers(found)
+  @ledger.note_markers(found)
 }
 
 // Returns the next `count` bytes, or fewer at the end.
@@ -202,13 +156,13 @@ pub fn Reader.close_part(edit self) -> Totals? {
 
 // Goes on to read what the next bytes decompress to.
 pub fn Reader.open_compressed(edit self, framing: Framing) {
-  @streams.push(Stream { scan: @markers.start_scan(), decoder: Decoder { framing } })
+  @push_stream(Stream { scan: @markers.start_scan(), decoder: Decoder { framing } })
 }
 
 // Returns the totals of the last DEFLATE data, or none if that couldn't be read to its end.
 pub fn Reader.close_compressed(edit self) -> Totals? {
   @skip_rest()
-  decoder = @streams.pop()?.decoder else panic("a compressed stream is open")
+  decoder = @pop_stream().decoder else panic("a compressed stream is open")
   if decoder.inflater.status is :finished { decoder.totals } else { none }
 }
 
@@ -224,7 +178,7 @@ fn Reader.fetch(edit self) -> Bool {
   if @top().has_ended { return false }
 
   // While the stream is off the list, the methods read the one that it's made from.
-  var stream = @streams.pop() else panic("the file's stream is never closed")
+  var stream = @pop_stream()
   has_more = if edit stream.decoder is some(decoder) {
     @decompress(edit decoder, edit stream.buffer)
   } else {
@@ -232,7 +186,7 @@ fn Reader.fetch(edit self) -> Bool {
   }
 
   stream.has_ended = not has_more
-  @streams.push(stream)
+  @push_stream(stream)
   has_more
 }
 
@@ -258,7 +212,7 @@ fn Reader.fetch_part(edit self, edit part: Part) -> Bool {
     }
 
     if is_cut_short {
-      @note(:damaged)
+      @ledger.note(:damaged)
       break
     }
 
@@ -280,7 +234,7 @@ fn Reader.decompress(edit self, edit decoder: Decoder, edit buffer: streams.Buff
   while @unpacked <= @max_unpacked {
     status = decoder.inflater.status
     if status is :invalid or (status is :starved and not @fetch()) {
-      @note(:damaged)
+      @ledger.note(:damaged)
       return false
     }
 
@@ -303,6 +257,6 @@ fn Reader.decompress(edit self, edit decoder: Decoder, edit buffer: streams.Buff
     if not piece.is_empty() { return true }
   }
 
-  @note(:too_large(@max_unpacked))
+  @ledger.note(:too_large(@max_unpacked))
   false
 }

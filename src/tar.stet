@@ -97,17 +97,17 @@ pub fn search(edit reader: Reader, level: Size) {
       if zeros >= 2 * block_size and reader.is_at_end() { return }
 
       // There may be more entries, as when two tars are joined.
-      reader.note(:damaged)
+      reader.ledger.note(:damaged)
       reader.skip(reader.peek((-zeros).floor_mod(block_size)).size)
       continue
     }
 
-    reader.begin_entry()
-    search_entry(edit reader, level, edit global) catch Damaged(_) { reader.note(:damaged) }
-    reader.end_entry()
+    reader.ledger.begin_entry()
+    search_entry(edit reader, level, edit global) catch Damaged(_) { reader.ledger.note(:damaged) }
+    reader.ledger.end_entry()
   }
 
-  reader.note(:damaged)
+  reader.ledger.note(:damaged)
 }
 
 fn read_header(edit reader: Reader) -> Header {
@@ -134,9 +134,9 @@ fn search_entry(edit reader: Reader, level: Size, edit global: Extras) {
   }
 
   if header.kind is :global_pax { fail Damaged {} }
-  reader.name_entry(extras.name else header.name)
-  if is_unsafe(header, extras) { reader.note(:unsafe_to_unpack) }
-  if header.kind is :sparse or extras.is_sparse { reader.note(:unsupported_compression) }
+  reader.ledger.name_entry(extras.name else header.name)
+  if is_unsafe(header, extras) { reader.ledger.note(:unsafe_to_unpack) }
+  if header.kind is :sparse or extras.is_sparse { reader.ledger.note(:unsupported_compression) }
 
   // No tool reads data for these, whatever size they give.
   if header.kind is :folder | :link_or_special { return }
@@ -159,7 +159,7 @@ fn is_unsafe(header: Header, extras: Extras) -> Bool {
 // Lets `read` have the data that follows a header, and then goes past it and its padding.
 fn read_data(edit reader: Reader, size: Size, read: fn(edit Reader) fails Damaged | io.Error) {
   reader.open_part(size)
-  read(edit reader) catch Damaged(_) { reader.note(:damaged) }
+  read(edit reader) catch Damaged(_) { reader.ledger.note(:damaged) }
   reader.skip_rest()
   if reader.close_part() is none
       or reader.read((-size).floor_mod(block_size)).any(byte => byte != 0) {

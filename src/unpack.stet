@@ -50,8 +50,8 @@ pub fn search(file: io.File, policy: Policy) -> Findings {
 pub fn search_level(edit reader: Reader, level: Size) {
   format = format_of(reader.peek(head_size)) else return
   match format {
-    :unsupported => reader.note(:unsupported_compression)
-    _ if level > max_levels => reader.note(:nested_too_deeply)
+    :unsupported => reader.ledger.note(:unsupported_compression)
+    _ if level > max_levels => reader.ledger.note(:nested_too_deeply)
     :gzip => gzip.search(edit reader, level)
     :zip => zip.search(edit reader, level)
     :tar => tar.search(edit reader, level)

@@ -36,49 +36,49 @@ type Zip {
 pub fn search(edit reader: Reader, level: Size) {
   var zip = Zip {
     start: reader.position(),
-    fault_offset: if reader.fault is none { none } else { -1 },
+    fault_offset: if reader.ledger.fault is none { none } else { -1 },
   }
 
   reader.skip(split_mark_size(reader.peek(4)))
   while not reader.is_at_end() {
     offset = reader.position() - zip.start
-    zip.read_record(edit reader, offset, level) catch Damaged(_) { reader.note(:damaged) }
-    if zip.fault_offset is none and reader.fault is not none { zip.fault_offset = offset }
+    zip.read_record(edit reader, offset, level) catch Damaged(_) { reader.ledger.note(:damaged) }
+    if zip.fault_offset is none and reader.ledger.fault is not none { zip.fault_offset = offset }
   }
 
   if zip.stage is :end { return }
 
   // It's cut short, so its damage isn't just that of the entry that it ends in.
-  if reader.fault?.kind is some(:damaged) { zip.note_at(edit reader, 0, :damaged) }
-  reader.note(:damaged)
+  if reader.ledger.fault?.kind is some(:damaged) { zip.note_at(edit reader, 0, :damaged) }
+  reader.ledger.note(:damaged)
 }
 
 fn Zip.read_record(edit self, edit reader: Reader, offset: Size, level: Size) {
   record = Record.starting(reader.peek(4)) else {
     @remember(reader, offset, none)
-    reader.note(:damaged)
+    reader.ledger.note(:damaged)
     reader.skip(1)
     _ = reader.skip_while(piece => piece.find_or_end('P'))
     return
   }
 
-  if can_follow(record, @stage) { @stage = record } else { reader.note(:damaged) }
+  if can_follow(record, @stage) { @stage = record } else { reader.ledger.note(:damaged) }
   _ = @offsets.get_or_insert(record, offset)
   match record {
     :local_header => {
-      reader.begin_entry()
+      reader.ledger.begin_entry()
       digest: u64? = search_entry(edit reader, level).digest() catch Damaged(_) {
-        reader.note(:damaged)
+        reader.ledger.note(:damaged)
         none
       }
 
-      reader.end_entry()
+      reader.ledger.end_entry()
       @remember(reader, offset, digest)
     }
     :listing => {
-      reader.begin_entry()
-      @check_listing(edit reader) catch Damaged(_) { reader.note(:damaged) }
-      reader.end_entry()
+      reader.ledger.begin_entry()
+      @check_listing(edit reader) catch Damaged(_) { reader.ledger.note(:damaged) }
+      reader.ledger.end_entry()
     }
     :wide_end => @check_wide_end(edit reader, offset)
     :locator => {
@@ -101,26 +101,28 @@ table can_follow(record: Record, last: Record) -> Bool {
 }
 
 fn Zip.remember(edit self, reader: Reader, offset: Size, take digest: u64?) {
-  if @fault_offset is none or not reader.has_unsearched_part { @seen.push(Seen { offset, digest }) }
+  if @fault_offset is none or not reader.ledger.has_unsearched_part {
+    @seen.push(Seen { offset, digest })
+  }
 }
 
 // Notes a fault that has only come to light now, as the first unless the known one lies before it.
 fn Zip.note_at(edit self, edit reader: Reader, offset: Size, kind: FaultKind) {
-  if @fault_offset is some(known) and known < offset { return reader.note(kind) }
-  reader.replace_fault(kind)
+  if @fault_offset is some(known) and known < offset { return reader.ledger.note(kind) }
+  reader.ledger.replace_fault(kind)
   @fault_offset = offset
 }
 
 // Returns the entry as its local header and its descriptor give it.
 fn search_entry(edit reader: Reader, level: Size) -> Entry {
   var entry = zip_records.read_local_header(edit reader)
-  reader.name_entry(entry.name)
-  if has_unsafe_name(entry) { reader.note(:unsafe_to_unpack) }
+  reader.ledger.name_entry(entry.name)
+  if has_unsafe_name(entry) { reader.ledger.note(:unsafe_to_unpack) }
 
   reader.open_part(if entry.has_descriptor { none } else { entry.packed_size })
   var inflated: Totals? = none
   if entry.is_encrypted {
-    reader.note(:encrypted)
+    reader.ledger.note(:encrypted)
   } else if entry.method == stored {
     unpack.search_level(edit reader, level + 1)
   } else if entry.method == deflated {
@@ -128,7 +130,7 @@ fn search_entry(edit reader: Reader, level: Size) -> Entry {
     unpack.search_level(edit reader, level + 1)
     inflated = reader.close_compressed()
   } else {
-    reader.note(:unsupported_compression)
+    reader.ledger.note(:unsupported_compression)
   }
 
   // If deflated data ends sooner than it should, what's left may be the next entry.
@@ -139,7 +141,7 @@ fn search_entry(edit reader: Reader, level: Size) -> Entry {
     entry.unpacked = zip_records.read_descriptor(edit reader, packed.size)
   }
 
-  if entry.unpacked != (inflated else packed) { reader.note(:damaged) }
+  if entry.unpacked != (inflated else packed) { reader.ledger.note(:damaged) }
   entry
 }
 
@@ -169,8 +171,8 @@ fn Zip.check_listing(edit self, edit reader: Reader) {
   // Bytes that are listed twice, or that are inside another entry, are no one entry's damage.
   at = @seen.partition_point(seen => seen.offset < listing.offset)
   is_new = @seen.get(at) is some(seen) and seen.offset == listing.offset and not seen.is_listed
-  if not is_new { reader.note(:damaged) }
-  reader.name_entry(listing.entry.name)
+  if not is_new { reader.ledger.note(:damaged) }
+  reader.ledger.name_entry(listing.entry.name)
   if not is_new { return }
 
   @seen[at].is_listed = true
@@ -209,7 +211,7 @@ fn Zip.check_wide_end(self, edit reader: Reader, offset: Size) {
 }
 
 fn Zip.check_end(edit self, edit reader: Reader, offset: Size) {
-  if @seen.any(seen => not seen.is_listed) { reader.note(:damaged) }
+  if @seen.any(seen => not seen.is_listed) { reader.ledger.note(:damaged) }
   @seen.clear()
 
   record = reader.read(22)
