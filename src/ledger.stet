@@ -7,6 +7,12 @@ import ./markers { Marker, Markers, without_repeats }
 // An entry of the outermost archive. `depth` is that of the stream that holds the archive.
 type Entry { depth: Size, name: Text? = none, markers: Set<Marker> = Set() }
 
+// A point that the search has passed. A later one has a higher number, at whatever level it is.
+pub type Checkpoint { number: Size }
+
+// The fault that comes first in the order of the bytes, and the last checkpoint before it.
+type FirstFault { fault: Fault, after: Checkpoint }
+
 pub type Ledger {
   markers: read Markers,
   // How many streams deep the reader is.
@@ -16,8 +22,9 @@ pub type Ledger {
   open_entries: Size = 0,
   found: Set<Marker> = Set(),
   first_entry_with: Map<Marker, Text> = Map(),
-  pub readonly fault: Fault? = none,
-  pub readonly has_unsearched_part: Bool = false,
+  latest: Checkpoint = Checkpoint { number: 0 },
+  first: FirstFault? = none,
+  has_unsearched_part: Bool = false,
 }
 
 pub fn Ledger.new(markers: Markers) -> Ledger { Ledger { markers } }
@@ -26,7 +33,7 @@ pub fn Ledger.findings(self) -> Findings {
   found = without_repeats(@markers.all.filter(marker => @found.has(marker)))
   Findings {
     markers: found.map(marker => FoundMarker { marker, entry: @first_entry_with.get(marker) }),
-    fault: @fault,
+    fault: @first?.fault,
     has_unsearched_part: @has_unsearched_part,
   }
 }
@@ -62,19 +69,45 @@ pub fn Ledger.note_markers(edit self, markers: [Marker]) {
   if @is_in_entry() and edit @entry is some(entry) { entry.markers.extend(markers) }
 }
 
-// Only the first fault is kept.
+// Returns a checkpoint that's after every fault so far.
+pub fn Ledger.checkpoint(edit self) -> Checkpoint {
+  @latest.number += 1
+  @latest
+}
+
+fn Ledger.has_fault_before(self, point: Checkpoint) -> Bool {
+  @first is some(first) and first.after.number < point.number
+}
+
+// Whether no fault at this checkpoint, or after it, could change the findings.
+pub fn Ledger.is_settled_before(self, point: Checkpoint) -> Bool {
+  @has_fault_before(point) and @has_unsearched_part
+}
+
+// Notes a fault in the bytes that are being read.
 pub fn Ledger.note(edit self, kind: FaultKind) {
-  claim @fault is not none
+  claim @first is not none
   claim @has_unsearched_part == (old @has_unsearched_part or kind is not :unsafe_to_unpack)
 
   if kind.limits_search() { @has_unsearched_part = true }
-  if @fault is not none { return }
-  has_entry = @is_in_entry() and kind is not :too_large(_)
-  @fault = Fault { kind, entry: if has_entry { @entry?.name } else { none } }
+  if @first is none { @put_first(@latest, kind) }
 }
 
-// For a fault that lies before the one that was noted, but only shows later.
-pub fn Ledger.replace_fault(edit self, kind: FaultKind) {
-  @fault = none
+// Notes a fault that lies right at an earlier checkpoint, but has only come to light now. It goes
+// ahead of all that have been noted since then.
+pub fn Ledger.note_at(edit self, point: Checkpoint, kind: FaultKind) {
   @note(kind)
+  if not @has_fault_before(point) { @put_first(point, kind) }
+}
+
+// Notes that the archive that began at `start` has no end. If the first fault is damage inside it,
+// that becomes the whole archive's, and no longer that of one of its entries.
+pub fn Ledger.note_cut_short(edit self, start: Checkpoint) {
+  if @first?.fault.kind is some(:damaged) { @note_at(start, :damaged) } else { @note(:damaged) }
+}
+
+fn Ledger.put_first(edit self, after: Checkpoint, kind: FaultKind) {
+  has_entry = @is_in_entry() and kind is not :too_large(_)
+  fault = Fault { kind, entry: if has_entry { @entry?.name } else { none } }
+  @first = FirstFault { fault, after }
 }

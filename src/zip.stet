@@ -1,6 +1,6 @@
 // Reads a zip from front to back, since one that's inside another level can't be read any other
 // way. Each entry is searched as it comes, and the directory at the end has to list just those.
-import ./findings { FaultKind }
+import ./ledger { Checkpoint, Ledger }
 import ./reader { Damaged, Reader, Totals }
 import ./unpack
 import ./zip_records { Entry, Listing, Record, descriptor_signature }
@@ -17,45 +17,37 @@ fn split_mark_size(head: [u8]) -> Size {
   if head.starts_with(descriptor_signature) or head.starts_with("PK00") { 4 } else { 0 }
 }
 
-// What was at an offset where an entry could start. Its digest is none if it couldn't be read.
-data Seen { offset: Size, digest: u64?, is_listed: Bool = false }
+// Where a record starts, in the zip and in the whole search.
+data Start { offset: Size, checkpoint: Checkpoint }
 
-// Offsets count from `start`, which is a position of the reader's.
+// What was at a place where an entry could start. Its digest is none if it couldn't be read.
+data Seen { start: Start, digest: u64?, is_listed: Bool = false }
+
 type Zip {
-  start: Size,
   stage: Record = :local_header,
-  // This stops growing once a fault has limited the search, since no later one can matter.
   seen: List<Seen> = [],
-  // Where the reader's fault was met. It's -1 if that was before this zip.
-  fault_offset: Int?,
   listings: Size = 0,
   // Where the first record of each kind was.
   offsets: Map<Record, Size> = Map(),
 }
 
 pub fn search(edit reader: Reader, level: Size) {
-  var zip = Zip {
-    start: reader.position(),
-    fault_offset: if reader.ledger.fault is none { none } else { -1 },
-  }
-
+  origin = reader.position()
+  beginning = reader.ledger.checkpoint()
+  var zip = Zip {}, checkpoint = beginning
   reader.skip(split_mark_size(reader.peek(4)))
   while not reader.is_at_end() {
-    offset = reader.position() - zip.start
-    zip.read_record(edit reader, offset, level) catch Damaged(_) { reader.ledger.note(:damaged) }
-    if zip.fault_offset is none and reader.ledger.fault is not none { zip.fault_offset = offset }
+    start = Start { offset: reader.position() - origin, checkpoint }
+    zip.read_record(edit reader, start, level) catch Damaged(_) { reader.ledger.note(:damaged) }
+    checkpoint = reader.ledger.checkpoint()
   }
 
-  if zip.stage is :end { return }
-
-  // It's cut short, so its damage isn't just that of the entry that it ends in.
-  if reader.ledger.fault?.kind is some(:damaged) { zip.note_at(edit reader, 0, :damaged) }
-  reader.ledger.note(:damaged)
+  if zip.stage is not :end { reader.ledger.note_cut_short(beginning) }
 }
 
-fn Zip.read_record(edit self, edit reader: Reader, offset: Size, level: Size) {
+fn Zip.read_record(edit self, edit reader: Reader, start: Start, level: Size) {
   record = Record.starting(reader.peek(4)) else {
-    @remember(reader, offset, none)
+    @remember(reader.ledger, Seen { start, digest: none })
     reader.ledger.note(:damaged)
     reader.skip(1)
     _ = reader.skip_while(piece => piece.find_or_end('P'))
@@ -63,7 +55,7 @@ fn Zip.read_record(edit self, edit reader: Reader, offset: Size, level: Size) {
   }
 
   if can_follow(record, @stage) { @stage = record } else { reader.ledger.note(:damaged) }
-  _ = @offsets.get_or_insert(record, offset)
+  _ = @offsets.get_or_insert(record, start.offset)
   match record {
     :local_header => {
       reader.ledger.begin_entry()
@@ -73,14 +65,14 @@ fn Zip.read_record(edit self, edit reader: Reader, offset: Size, level: Size) {
       }
 
       reader.ledger.end_entry()
-      @remember(reader, offset, digest)
+      @remember(reader.ledger, Seen { start, digest })
     }
     :listing => {
       reader.ledger.begin_entry()
       @check_listing(edit reader) catch Damaged(_) { reader.ledger.note(:damaged) }
       reader.ledger.end_entry()
     }
-    :wide_end => @check_wide_end(edit reader, offset)
+    :wide_end => @check_wide_end(edit reader, start.offset)
     :locator => {
       locator = reader.read(20)
       is_right = locator.load_le32(4) == 0
@@ -88,7 +80,7 @@ fn Zip.read_record(edit self, edit reader: Reader, offset: Size, level: Size) {
         and Size.of(locator.load_le64(8)) == @offsets.get(:wide_end)
       if not is_right { fail Damaged {} }
     }
-    :end => @check_end(edit reader, offset)
+    :end => @check_end(edit reader, start.offset)
   }
 }
 
@@ -100,17 +92,9 @@ table can_follow(record: Record, last: Record) -> Bool {
   _                             | _                              => false
 }
 
-fn Zip.remember(edit self, reader: Reader, offset: Size, take digest: u64?) {
-  if @fault_offset is none or not reader.ledger.has_unsearched_part {
-    @seen.push(Seen { offset, digest })
-  }
-}
-
-// Notes a fault that has only come to light now, as the first unless the known one lies before it.
-fn Zip.note_at(edit self, edit reader: Reader, offset: Size, kind: FaultKind) {
-  if @fault_offset is some(known) and known < offset { return reader.ledger.note(kind) }
-  reader.ledger.replace_fault(kind)
-  @fault_offset = offset
+// The list stops growing once no more faults can matter, so junk can't fill the memory.
+fn Zip.remember(edit self, ledger: Ledger, take seen: Seen) {
+  if not ledger.is_settled_before(seen.start.checkpoint) { @seen.push(seen) }
 }
 
 // Returns the entry as its local header and its descriptor give it.
@@ -169,18 +153,20 @@ fn Zip.check_listing(edit self, edit reader: Reader) {
   @listings += 1
 
   // Bytes that are listed twice, or that are inside another entry, are no one entry's damage.
-  at = @seen.partition_point(seen => seen.offset < listing.offset)
-  is_new = @seen.get(at) is some(seen) and seen.offset == listing.offset and not seen.is_listed
+  at = @seen.partition_point(seen => seen.start.offset < listing.offset)
+  is_new =
+    @seen.get(at) is some(seen) and seen.start.offset == listing.offset and not seen.is_listed
   if not is_new { reader.ledger.note(:damaged) }
   reader.ledger.name_entry(listing.entry.name)
   if not is_new { return }
 
   @seen[at].is_listed = true
-  if @seen[at].digest != listing.entry.digest() { @note_at(edit reader, listing.offset, :damaged) }
+  checkpoint = @seen[at].start.checkpoint
+  if @seen[at].digest != listing.entry.digest() { reader.ledger.note_at(checkpoint, :damaged) }
 
   // If an entry has both faults, this one takes the other's place.
   if has_unsafe_name(listing.entry) or has_unsafe_mode(listing) {
-    @note_at(edit reader, listing.offset, :unsafe_to_unpack)
+    reader.ledger.note_at(checkpoint, :unsafe_to_unpack)
   }
 }
 

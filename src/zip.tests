@@ -1,5 +1,5 @@
 import system { FakeDisk }
-import ./findings { Fault, Findings }
+import ./findings { Fault, FaultKind, Findings }
 import ./packing {
   ZipEntry, ZipStyle, fault_in, flipped, found_only, gzipped, le, marked_in, searched,
   with_directory, zeros, zipped,
