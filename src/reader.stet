@@ -6,14 +6,13 @@
 import crc
 import io
 import streams
+import ./decoder { Budget, Decoder, Framing }
 import ./findings { Findings }
-import ./gzip
-import ./inflate { Inflater }
 import ./ledger { Ledger }
 import ./markers { Markers, Scan }
 import ./zip_records
 
-const piece_size = 64 * 1024
+pub const piece_size = 64 * 1024
 
 // The bytes ended before a field did, or broke their format's rules.
 pub data Damaged {}
@@ -21,15 +20,10 @@ pub data Damaged {}
 // The CRC-32 and the size of some unpacked bytes.
 pub data Totals { crc: u32 = 0, size: Size = 0 }
 
-fn Totals.add(edit self, piece: [u8]) {
+pub fn Totals.add(edit self, piece: [u8]) {
   @crc = crc.crc32(@crc, piece)
   @size += piece.size
 }
-
-// Whether DEFLATE data comes just once, or in each of a gzip's members.
-pub type Framing = once | gzip_members
-
-type Decoder { framing: Framing, inflater: Inflater = Inflater.new(), totals: Totals = Totals {} }
 
 // The file's own bytes, or those that a decoder makes of the stream below.
 type Stream {
@@ -49,10 +43,9 @@ pub type Reader {
   file: read io.File,
   file_size: Size,
   markers: read Markers,
-  max_unpacked: Size,
-  unpacked: Size = 0,
   // The file's own stream is first. The methods read the last.
   streams: List<Stream> = [],
+  pub budget: Budget,
   pub ledger: Ledger,
 }
 
@@ -61,7 +54,7 @@ pub fn Reader.new(file: io.File, markers: Markers, max_unpacked: Size) -> Reader
     file,
     file_size: file.size(),
     markers,
-    max_unpacked,
+    budget: Budget.new(max_unpacked),
     ledger: Ledger.new(markers),
   }
 
@@ -156,18 +149,18 @@ pub fn Reader.close_part(edit self) -> Totals? {
 
 // Goes on to read what the next bytes decompress to.
 pub fn Reader.open_compressed(edit self, framing: Framing) {
-  @push_stream(Stream { scan: @markers.start_scan(), decoder: Decoder { framing } })
+  @push_stream(Stream { scan: @markers.start_scan(), decoder: Decoder.new(framing) })
 }
 
 // Returns the totals of the last DEFLATE data, or none if that couldn't be read to its end.
 pub fn Reader.close_compressed(edit self) -> Totals? {
   @skip_rest()
   decoder = @pop_stream().decoder else panic("a compressed stream is open")
-  if decoder.inflater.status is :finished { decoder.totals } else { none }
+  decoder.final_totals()
 }
 
 // Adds to the buffered bytes, or returns false at their end.
-fn Reader.fetch(edit self) -> Bool {
+pub fn Reader.fetch(edit self) -> Bool {
   if @top().parts.pop() is some(open) {
     var part = open
     has_more = @fetch_part(edit part)
@@ -180,7 +173,7 @@ fn Reader.fetch(edit self) -> Bool {
   // While the stream is off the list, the methods read the one that it's made from.
   var stream = @pop_stream()
   has_more = if edit stream.decoder is some(decoder) {
-    @decompress(edit decoder, edit stream.buffer)
+    decoder.decompress(edit self, edit stream.buffer)
   } else {
     @read_file(edit stream.buffer)
   }
@@ -227,36 +220,4 @@ fn Reader.read_file(self, edit buffer: streams.Buffer) -> Bool {
   piece = @file.read_exact(at, min(piece_size, @file_size - at)) else fail @file.error(:busy)
   buffer.push(piece)
   not piece.is_empty()
-}
-
-// A fault is only noted once the bytes that came before it have been handed on.
-fn Reader.decompress(edit self, edit decoder: Decoder, edit buffer: streams.Buffer) -> Bool {
-  while @unpacked <= @max_unpacked {
-    status = decoder.inflater.status
-    if status is :invalid or (status is :starved and not @fetch()) {
-      @ledger.note(:damaged)
-      return false
-    }
-
-    if status is :finished {
-      if decoder.framing is :once or not gzip.go_to_next_member(edit self, decoder.totals) {
-        return false
-      }
-
-      decoder = Decoder { framing: :gzip_members }
-    }
-
-    // A level that read far ahead would use up the limit before those inside it had their turn.
-    allowed = max(@max_unpacked - @unpacked, 0)
-    @skip(decoder.inflater.run(@buffered(), (allowed / 16).clamp(1, piece_size)))
-    @unpacked += decoder.inflater.output().size
-
-    piece = decoder.inflater.output().first_items(allowed)
-    decoder.totals.add(piece)
-    buffer.push(piece)
-    if not piece.is_empty() { return true }
-  }
-
-  @ledger.note(:too_large(@max_unpacked))
-  false
 }
