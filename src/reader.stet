@@ -10,7 +10,6 @@ import ./decoder { Budget, Decoder, Framing }
 import ./findings { Findings }
 import ./ledger { Ledger }
 import ./markers { Markers, Scan }
-import ./zip_records
 
 pub const piece_size = 64 * 1024
 
@@ -36,8 +35,15 @@ type Stream {
 }
 
 // A stretch of a stream, such as an entry's data. It has been fetched as far as `reach`, and
-// `fetched` sums that up. Its end is none until the zip descriptor that marks it has been found.
-type Part { reach: Int, end: Int?, fetched: Totals = Totals {} }
+// `fetched` sums that up.
+type Part { reach: Int, end: End, fetched: Totals = Totals {} }
+
+// A part ends at a position of its stream, or before a terminator that hasn't been found yet.
+type End = at(Int) | before(Terminator)
+
+// Bytes that mark the end of a part. `find` is given some bytes and how many of the part came
+// before them, and returns where the terminator starts. It takes `window` bytes to recognize one.
+pub data Terminator { find: fn([u8], Size) -> Size?, window: Size }
 
 pub type Reader {
   file: read io.File,
@@ -133,18 +139,22 @@ pub fn Reader.skip_exactly(edit self, count: Size) {
   if @close_part() is none { fail Damaged {} }
 }
 
-// Goes on to read just the next `size` bytes, or with no size, those up to a zip descriptor. It's
-// damage if the stream ends first.
-pub fn Reader.open_part(edit self, size: Size?) {
+// Goes on to read just the next `size` bytes. It's damage if the stream ends first.
+pub fn Reader.open_part(edit self, size: Size) { @push_part(:at(@position() + size)) }
+
+// The same, for the bytes up to a terminator.
+pub fn Reader.open_part_until(edit self, terminator: Terminator) { @push_part(:before(terminator)) }
+
+fn Reader.push_part(edit self, take end: End) {
   start = @position()
-  @top().parts.push(Part { reach: start, end: size.map(count => start + count) })
+  @top().parts.push(Part { reach: start, end })
 }
 
 // Returns none unless all of the part was there, and has been skipped.
 pub fn Reader.close_part(edit self) -> Totals? {
-  _ = @is_at_end()  // This looks for a descriptor, if none has been found yet.
+  _ = @is_at_end()  // This looks for a terminator, if none has been found yet.
   part = @top().parts.pop() else panic("a part is open")
-  if part.end == @position() { part.fetched } else { none }
+  if part.end == :at(@position()) { part.fetched } else { none }
 }
 
 // Goes on to read what the next bytes decompress to.
@@ -185,17 +195,17 @@ pub fn Reader.fetch(edit self) -> Bool {
 
 fn Reader.fetch_part(edit self, edit part: Part) -> Bool {
   var is_cut_short = false
-  while part.end != part.reach {
+  while part.end != :at(part.reach) {
     fresh = @buffered()[part.reach - @position()..]
-    if part.end is none and zip_records.find_descriptor(fresh, part.fetched.size) is some(at) {
-      part.end = part.reach + at
+    if part.end is :before(terminator) and terminator.find(fresh, part.fetched.size) is some(at) {
+      part.end = :at(part.reach + at)
       continue
     }
 
     count = match part.end {
-      some(end) => min(end - part.reach, fresh.size)
-      // The last few bytes may be the start of a descriptor.
-      none => if is_cut_short { fresh.size } else { fresh.size - zip_records.descriptor_window }
+      :at(end) => min(end - part.reach, fresh.size)
+      // The last few bytes may be the start of the terminator.
+      :before(terminator) => if is_cut_short { fresh.size } else { fresh.size - terminator.window }
     }
 
     if count > 0 {

@@ -103,7 +103,12 @@ fn search_entry(edit reader: Reader, level: Size) -> Entry {
   reader.ledger.name_entry(entry.name)
   if has_unsafe_name(entry) { reader.ledger.note(:unsafe_to_unpack) }
 
-  reader.open_part(if entry.has_descriptor { none } else { entry.packed_size })
+  if entry.has_descriptor {
+    reader.open_part_until(zip_records.descriptor_terminator())
+  } else {
+    reader.open_part(entry.packed_size)
+  }
+
   var inflated: Totals? = none
   if entry.is_encrypted {
     reader.ledger.note(:encrypted)

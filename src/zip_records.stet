@@ -1,7 +1,7 @@
 // The records of a zip file (PKWARE's APPNOTE.TXT, section 4.3).
 import cursor
 import xxh
-import ./reader { Damaged, Reader, Totals }
+import ./reader { Damaged, Reader, Terminator, Totals }
 
 // These are in the order that a zip has them.
 pub table Record | signature: Str {
@@ -105,7 +105,7 @@ fn widen(narrow: u32, edit wide: cursor.Cursor) -> Size {
 const descriptor_lengths: [Size; 4] = [24, 16, 20, 12]
 
 // How many bytes it takes to tell that a descriptor starts at the first.
-pub const descriptor_window = 28
+const descriptor_window = 28
 
 // Nothing but a descriptor marks the end of such data, which may itself be a zip. So one counts
 // only if it gives the size of what came before it, and another entry or the directory follows it.
@@ -130,8 +130,12 @@ fn descriptor_of(bytes: [u8], length: Size, packed_size: Int) -> Totals? {
   Totals { crc: fields.load_le32(0), size: try Size.of(size) }
 }
 
+pub fn descriptor_terminator() -> Terminator {
+  Terminator { find: find_descriptor, window: descriptor_window }
+}
+
 // Returns where the first descriptor in `bytes` starts. The data had `earlier` bytes before these.
-pub fn find_descriptor(bytes: [u8], earlier: Size) -> Size? {
+fn find_descriptor(bytes: [u8], earlier: Size) -> Size? {
   var next = 0
   loop {
     next += try bytes[next..].find_bytes("PK")
