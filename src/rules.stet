@@ -3,7 +3,7 @@ part rules_spec, rules_harms
 
 import ./findings { Fault, FoundMarker }
 import ./items { Item, Source, Special, result_path }
-import ./links { Route }
+import ./links { Route, Target }
 import ./markers { Marker }
 import ./modes { Permissions }
 import ./policy { Policy, Rule }
@@ -72,129 +72,148 @@ fn shared_mode(policy: Policy, names: [Text]) -> Permissions {
   mode
 }
 
-// The modes of the files that have been released so far, and the folders that the release needs, by
-// their paths.
-data Released { files: Map<Text, Permissions> = Map(), folders: Set<Text> = Set() }
+// A regular file in out/ that has passed every check, whether or not it's listed. Only such a
+// file can be a link's target. `mode` suits all of its names.
+data CleanFile { source: Source, mode: Permissions, is_released: Bool }
 
-fn Released.add(edit self, decision: Decision) {
-  claim every path, mode in @files {
-    (old @files).get(path) == mode
-      or (is_file_at(decision, path) and decision.verdict == :file(mode))
+// What links and folders need to know of the earlier decisions, by paths in the release.
+data Earlier { clean_files: Map<Text, CleanFile> = Map(), needed_folders: Set<Text> = Set() }
+
+fn Earlier.add(edit self, policy: Policy, item: Item, mode: Permissions, decision: Decision) {
+  claim every path, file in @clean_files {
+    (old @clean_files).get(path) == file
+      or (result_path(decision.name) == path
+        and item.kind is :file
+        and file.source == item.as_source(decision.name)
+        and file.mode == mode
+        and if file.is_released {
+          decision.verdict is not :withheld(_)
+        } else {
+          is_clean_file(item)
+        })
   }
 
-  if decision.verdict is :withheld(_) { return }
-  path = result_path(decision.name) else panic("only results are released")
-  if decision.verdict is :file(mode) { @files[path] = mode }
+  path = result_path(decision.name) else return
+  is_released = decision.verdict is not :withheld(_)
+  if item.kind is :file and (is_released or passes_checks(policy, item, decision.name)) {
+    @clean_files[path] = CleanFile { source: item.as_source(decision.name), mode, is_released }
+  }
+
+  if not is_released { return }
   for at, byte in path.bytes {
-    if byte == '/' { @folders.add(path[..at]) }
+    if byte == '/' { @needed_folders.add(path[..at]) }
   }
 }
 
-// A file that a link may be released as a copy of, and the mode that suits all of its names.
-data Original { source: Source, mode: Permissions }
-
-// Those files, by their paths.
-type Originals = Map<Text, Original>
-
-// A link's target needs no rule of its own, but it has to pass every other check.
-fn add_original(edit originals: Originals, item: Item, mode: Permissions, decision: Decision) {
-  if item.kind is :file and decision.verdict is :file(_) | :withheld([:unlisted]) {
-    path = result_path(decision.name) else panic("only results are matched with the rules")
-    originals[path] = Original { source: item.as_source(decision.name), mode }
-  }
+// Whether a regular file would be released under this name if a pattern listed it.
+fn passes_checks(policy: Policy, file: Item, name: Str) -> Bool {
+  objections(policy, file, name).is_empty() and not modes.is_set_id(file.mode)
 }
 
+// `mode` is what the item gets if it's a regular file.
 fn verdict_for(
   policy: Policy,
   item: Item,
   name: Str,
   mode: Permissions,
-  released: Released,
-  originals: Originals,
+  earlier: Earlier,
 ) -> Verdict {
   var reasons = objections(policy, item, name)
   path = result_path(name) else return :withheld(reasons)
-  if item.kind is not :folder and policy.mode_for(path) is none { reasons.push(:unlisted) }
-
-  match item.kind {
-    :file => {
-      if modes.is_set_id(item.mode) { reasons.push(:set_id) }
-      if reasons.is_empty() { return :file(mode) }
-    }
-    :link(target) => {
-      reading = links.read_target(target, links.depth_of(path))
-      match reading {
-        :inside(route) | :entering(route)
-            if policy.copies_links and policy.mode_for(path) is some(allowed) => {
-          if originals.get(route.destination(path)) is some(original) {
-            if reasons.is_empty() {
-              return :copied_link(original.source, allowed & original.mode)
-            }
-          } else {
-            reasons.push(:target_not_released)
-          }
-        }
-        :inside(route) | :entering(route) => {
-          if released.files.get(route.destination(path)) is some(reached) {
-            if policy.mode_for(path) is some(allowed) and (reached & ~allowed) != 0 {
-              reasons.push(:target_too_broad(reached))
-            }
-          } else {
-            reasons.push(:target_not_released)
-          }
-
-          if reasons.is_empty() and reading is :entering(_) { reasons.push(:breaks_on_release) }
-          if reasons.is_empty() { return :link(route) }
-        }
-        :outside => reasons.push(:leads_outside)
-        :roundabout => reasons.push(:roundabout_link)
-        :folder_only => reasons.push(:target_not_released)
-      }
-    }
-    :folder => {
-      if not released.folders.has(path) { reasons.push(:holds_nothing_released) }
-      if reasons.is_empty() { return :folder(policy.folder_mode) }
-    }
-    :special(kind) => reasons.push(:special(kind))
+  allowed: Permissions? = if item.kind is :folder {
+    policy.folder_mode
+  } else {
+    policy.mode_for(path)
   }
 
+  if allowed is none { reasons.push(:unlisted) }
+
+  match item.kind {
+    :file if modes.is_set_id(item.mode) => withhold(reasons, :set_id)
+    :file => unless_withheld(reasons, :file(mode))
+    :link(target) => link_verdict(policy, path, target, allowed, reasons, earlier)
+    :folder if not earlier.needed_folders.has(path) => withhold(reasons, :holds_nothing_released)
+    :folder => unless_withheld(reasons, :folder(policy.folder_mode))
+    :special(kind) => withhold(reasons, :special(kind))
+  }
+}
+
+// `allowed` is what the link's own rules give, and `reasons` are those already found against it.
+fn link_verdict(
+  policy: Policy,
+  path: Str,
+  target: Target,
+  allowed: Permissions?,
+  take reasons: List<Reason>,
+  earlier: Earlier,
+) -> Verdict {
+  reading = links.read_target(target, links.depth_of(path))
+  route = match reading {
+    :inside(way) | :entering(way) => way
+    :outside => return withhold(reasons, :leads_outside)
+    :roundabout => return withhold(reasons, :roundabout_link)
+    :folder_only => return withhold(reasons, :target_not_released)
+  }
+
+  file = earlier.clean_files.get(route.destination(path))
+    else return withhold(reasons, :target_not_released)
+  if policy.copies_links and allowed is some(own) {
+    return unless_withheld(reasons, :copied_link(file.source, own & file.mode))
+  }
+
+  // Only a copy can do without a released target. An unlisted link is never copied, so it gets the
+  // same reasons under either policy.
+  if not file.is_released { return withhold(reasons, :target_not_released) }
+  own = allowed else return :withheld(reasons)
+
+  // What's left is a listed link that the policy keeps.
+  if (file.mode & ~own) != 0 { return withhold(reasons, :target_too_broad(file.mode)) }
+  if not reasons.is_empty() { return :withheld(reasons) }
+  if reading is :entering(_) { :withheld([:breaks_on_release]) } else { :link(route) }
+}
+
+fn withhold(take reasons: List<Reason>, take last: Reason) -> Verdict {
+  reasons.push(last)
   :withheld(reasons)
 }
 
-fn judge(
-  policy: Policy,
-  item: Item,
-  mode: Permissions,
-  released: Released,
-  originals: Originals,
-) -> List<Decision> {
+fn unless_withheld(take reasons: List<Reason>, take approval: Verdict) -> Verdict {
+  if reasons.is_empty() { approval } else { :withheld(reasons) }
+}
+
+fn judge(policy: Policy, item: Item, mode: Permissions, earlier: Earlier) -> List<Decision> {
   proved require every name in item.names { is_allowed(policy, name, mode) }
-  proved require every path, original in originals { result_path(original.source.name) == path }
+  proved require every path, file in earlier.clean_files { result_path(file.source.name) == path }
   claim result.map(decision => decision.name) == item.names
   claim every decision in result { is_safe(policy, item, decision) }
   claim every decision in result {
     if decision.verdict is :link(route) and result_path(decision.name) is some(path) {
-      released.files.get(route.destination(path)) is some(reached)
-        and is_allowed(policy, decision.name, reached)
+      earlier.clean_files.get(route.destination(path)) is some(reached)
+        and reached.is_released
+        and is_allowed(policy, decision.name, reached.mode)
     }
   }
 
   claim every decision in result {
     if decision.verdict is :copied_link(source, given) {
-      any _, original in originals {
-        original.source == source and modes.is_within(given, original.mode)
+      any _, file in earlier.clean_files {
+        file.source == source and modes.is_within(given, file.mode)
       }
     }
   }
 
   claim every decision in result {
+    if item.kind is :file and decision.verdict is not :withheld(_) {
+      decision.verdict == :file(mode)
+    }
+  }
+
+  // If a missing pattern is the only reason that's given, nothing else is wrong with the file.
+  claim every decision in result {
     if item.kind is :file and decision.verdict is :withheld([:unlisted]) { is_clean_file(item) }
   }
 
-  item.names.map(name => Decision {
-    name,
-    verdict: verdict_for(policy, item, name, mode, released, originals),
-  })
+  item.names.map(name => Decision { name, verdict: verdict_for(policy, item, name, mode, earlier) })
 }
 
 // A link's verdict depends on its target's, and a folder's on those of all that it holds.
@@ -244,34 +263,21 @@ pub fn decide(policy: Policy, found: [Item]) -> List<Ruling> {
   }
 
   in_turn = found.sorted_by(item => turn(item.kind))
-  var rulings = List<Ruling>(), released = Released {}, originals: Originals = Map()
+  var rulings = List<Ruling>(), earlier = Earlier {}
   for at, item in in_turn {
     invariant rulings.map(ruling => ruling.item) == in_turn[..at]
-    invariant every path, mode in released.files { releases_file(rulings, path, mode) }
-    invariant every path, original in originals {
-      result_path(original.source.name) == path
-        and may_copy(policy, found, original.source, original.mode)
+    invariant every path, file in earlier.clean_files {
+      if file.is_released { releases_file(rulings, path, file.mode) }
+    }
+
+    invariant every path, file in earlier.clean_files {
+      result_path(file.source.name) == path and may_copy(policy, found, file.source, file.mode)
     }
 
     shared = shared_mode(policy, item.names)
-    decisions = judge(policy, item, shared, released, originals)
-    prove every decision in decisions {
-      if decision.verdict is :copied_link(source, mode) { may_copy(policy, found, source, mode) }
-    } by {
-      if decision.verdict is :copied_link(_, mode) {
-        prove every _, original in originals {
-          if modes.is_within(mode, original.mode) { may_copy(policy, found, original.source, mode) }
-        } by {
-          may_narrow_copy(policy, found, original, mode)
-        }
-      }
-    }
-
-    for decision in decisions {
-      released.add(decision)
-      if policy.copies_links { add_original(edit originals, item, shared, decision) }
-    }
-
+    decisions = judge(policy, item, shared, earlier)
+    proof copies_are_allowed(policy, found, earlier, decisions)
+    for decision in decisions { earlier.add(policy, item, shared, decision) }
     rulings.push(Ruling { item, decisions })
   }
 

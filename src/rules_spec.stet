@@ -78,13 +78,6 @@ spec fn may_copy(policy: Policy, found: [Item], source: Source, mode: Permission
   }
 }
 
-proof fn may_narrow_copy(policy: Policy, found: [Item], original: Original, mode: Permissions) {
-  claim if may_copy(policy, found, original.source, original.mode)
-      and modes.is_within(mode, original.mode) {
-    may_copy(policy, found, original.source, mode)
-  }
-}
-
 spec fn is_listed(policy: Policy, path: Str) -> Bool {
   any rule in policy.rules { rule.pattern.allows(path) }
 }
@@ -94,5 +87,40 @@ spec fn is_allowed(policy: Policy, name: Str, mode: Permissions) -> Bool {
   path = result_path(name) else return true
   every rule in policy.rules {
     if rule.pattern.allows(path) { modes.is_within(mode, rule.mode) }
+  }
+}
+
+proof fn may_narrow_copy(policy: Policy, found: [Item], file: CleanFile, mode: Permissions) {
+  claim if may_copy(policy, found, file.source, file.mode) and modes.is_within(mode, file.mode) {
+    may_copy(policy, found, file.source, mode)
+  }
+}
+
+// A step in the proof of `decide`: a copy that's within a clean file's mode is within its rules.
+proof fn copies_are_allowed(
+  policy: Policy,
+  found: [Item],
+  earlier: Earlier,
+  decisions: [Decision],
+) {
+  require every _, file in earlier.clean_files { may_copy(policy, found, file.source, file.mode) }
+  require every decision in decisions {
+    if decision.verdict is :copied_link(source, mode) {
+      any _, file in earlier.clean_files {
+        file.source == source and modes.is_within(mode, file.mode)
+      }
+    }
+  }
+
+  claim every decision in decisions {
+    if decision.verdict is :copied_link(source, mode) { may_copy(policy, found, source, mode) }
+  } by {
+    if decision.verdict is :copied_link(_, mode) {
+      prove every _, file in earlier.clean_files {
+        if modes.is_within(mode, file.mode) { may_copy(policy, found, file.source, mode) }
+      } by {
+        may_narrow_copy(policy, found, file, mode)
+      }
+    }
   }
 }
