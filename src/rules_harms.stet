@@ -1,47 +1,49 @@
-// The harms that the rules are there to prevent, each proved of any tree that could be found.
+// The rules are there to prevent two harms: that a marker gets out, and that outsiders get access
+// that the policy keeps from them. Each is ruled out here for every way of releasing something.
 part of rules
 
-// The harm that the rules are there to prevent: whatever modes the converter left, outsiders get no
-// access to a file unless the policy gives them some, and a marked file never gets out.
-pub proof fn nothing_leaks(policy: Policy, found: [Item]) {
-  require every rule in policy.rules { (rule.mode & 0o007) == 0 }
-  claim every ruling in decide(policy, found) {
-    every decision in ruling.decisions {
-      if decision.verdict is :file(mode) {
-        (mode & 0o7007) == 0 and ruling.item.findings.markers.is_empty()
-      }
-    }
-  }
-
-  claim every ruling in decide(policy, found) {
-    every decision in ruling.decisions {
-      if decision.verdict is :copied_link(_, mode) { (mode & 0o7007) == 0 }
-    }
-  }
+// A marker was found in it, or one may be in a part of it that wasn't read.
+spec fn is_suspect(item: Item) -> Bool {
+  not item.findings.markers.is_empty() or item.findings.fault is not none or item.is_linked_outside
 }
 
-// Nor does a marker get out as a link's target, or as the name of a file, a link or a folder.
+// Nothing suspect gets out under any of its names, and nor does a name that has a marker.
 pub proof fn no_marker_leaks(policy: Policy, found: [Item]) {
   claim every ruling in decide(policy, found) {
     every decision in ruling.decisions {
-      if ruling.item.findings.markers.size + policy.markers.found_in_name(decision.name).size > 0 {
+      if is_suspect(ruling.item) or not policy.markers.found_in_name(decision.name).is_empty() {
         decision.verdict is :withheld(_)
       }
     }
   }
 }
 
-// Nor does a file get out under any name if some of it may not have been read.
-pub proof fn nothing_unread_leaks(policy: Policy, found: [Item]) {
+// No link is released as a copy of a suspect file.
+pub proof fn no_marker_leaks_by_copy(policy: Policy, found: [Item], name: Text) {
+  require every item in found {
+    if item.names.has(name) { is_suspect(item) }
+  }
+
   claim every ruling in decide(policy, found) {
     every decision in ruling.decisions {
-      if ruling.item.findings.fault is not none { decision.verdict is :withheld(_) }
+      if decision.verdict is :copied_link(source, _) { source.name != name }
     }
   }
 }
 
-// Nor can outsiders get at a file by way of a link that any one rule keeps from them.
-pub proof fn no_link_leaks(policy: Policy, found: [Item], narrow: Rule) {
+// Whatever modes the converter left, a file or a copy has no special bits, and gives outsiders no
+// access unless the policy gives them some.
+pub proof fn no_access_leaks(policy: Policy, found: [Item]) {
+  require every rule in policy.rules { (rule.mode & 0o007) == 0 }
+  claim every ruling in decide(policy, found) {
+    every decision in ruling.decisions {
+      if decision.verdict is :file(mode) | :copied_link(_, mode) { (mode & 0o7007) == 0 }
+    }
+  }
+}
+
+// Outsiders can't get at a file by way of a link that any one rule keeps from them.
+pub proof fn no_access_leaks_by_link(policy: Policy, found: [Item], narrow: Rule) {
   require policy.rules.has(narrow) and (narrow.mode & 0o007) == 0
   claim every ruling in decide(policy, found) {
     every decision in ruling.decisions {
@@ -57,8 +59,8 @@ pub proof fn no_link_leaks(policy: Policy, found: [Item], narrow: Rule) {
   }
 }
 
-// Nor can they read a copy of a file that any one rule keeps from them, under any of its names.
-pub proof fn no_copy_is_broader(policy: Policy, found: [Item], narrow: Rule, name: Text) {
+// They can't get at a copy of a file that any one rule keeps from them, under any of its names.
+pub proof fn no_access_leaks_by_copy(policy: Policy, found: [Item], narrow: Rule, name: Text) {
   require policy.rules.has(narrow) and (narrow.mode & 0o007) == 0
   require every item in found {
     if item.names.has(name) {
@@ -73,23 +75,6 @@ pub proof fn no_copy_is_broader(policy: Policy, found: [Item], narrow: Rule, nam
       if decision.verdict is :copied_link(source, mode) and source.name == name {
         (mode & 0o007) == 0
       }
-    }
-  }
-}
-
-// Nor does a link get out a copy of a name under which there's a marker, or something unread.
-pub proof fn no_copy_leaks(policy: Policy, found: [Item], name: Text) {
-  require every item in found {
-    if item.names.has(name) {
-      not item.findings.markers.is_empty()
-        or item.findings.fault is not none
-        or item.is_linked_outside
-    }
-  }
-
-  claim every ruling in decide(policy, found) {
-    every decision in ruling.decisions {
-      if decision.verdict is :copied_link(source, _) { source.name != name }
     }
   }
 }
