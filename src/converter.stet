@@ -38,7 +38,7 @@ pub fn Crash.message(self) -> Text {
 const poll_interval = 10ms
 
 // How long processes are given to exit, first after SIGTERM and then after SIGKILL.
-const grace = 2s
+const time_to_exit = 2s
 
 // `strangers` are children that this process had already, as it does under bash's `> >(tee log)`.
 // They're never collected, so their IDs can't be reused.
@@ -136,10 +136,10 @@ fn Supervisor.pause(self) {
 }
 
 fn Supervisor.stop_all(self, child: exec.Child) {
-  _ = exec.stop(child, :term, grace)
+  _ = exec.stop(child, :term, time_to_exit)
 
   // Each process that's killed hands its own children over, for the next round.
-  give_up = Clock.monotonic() + grace
+  give_up = Clock.monotonic() + time_to_exit
   loop {
     running = @without_strangers(running_children())
     if running.is_empty() { return }

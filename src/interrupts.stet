@@ -6,13 +6,13 @@ import unix { SignalKind }
 import ./converter { Crash }
 
 // How long the cleanup may take before a signal other than SIGINT ends the program anyway.
-const grace = 10s
+const cleanup_limit = 10s
 
 // These are levels of the Signals port, from the outermost in.
 type Catcher {
   // It drops SIGINT, and can outlast the other two.
   mute: Int,
-  // It gets the other signals, keeps the strongest, and times the grace period.
+  // It gets the other signals, keeps the strongest, and enforces `cleanup_limit`.
   others: Int,
   // It gets every signal, in order.
   queue: Int,
@@ -49,7 +49,7 @@ fn Catcher.start() -> Catcher {
 }
 
 fn catch_signals(these: [SignalKind], mutes: Bool) -> (Int, List<SignalKind>) {
-  :held(level, caught) = Signals.catch(these, mutes, grace.ms()) else fail uncaught()
+  :held(level, caught) = Signals.catch(these, mutes, cleanup_limit.ms()) else fail uncaught()
   (level, caught)
 }
 

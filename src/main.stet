@@ -16,7 +16,7 @@ import ./survey { read_contents, survey }
 import ./warnings
 
 // Results are only released after a clean run, and after these checks of what it left behind.
-claim before release.prepare(_, _, _) {
+claim before release.build(_, _, _) {
   convert returned _ and converter.run returned _ and after converter.run returned _ {
     RunFolder.check_still_closed returned _
       and RunFolder.check_no_strays returned _
@@ -32,7 +32,7 @@ claim before rules.decide(_, found) {
     and found == surveyed
 }
 
-claim before release.prepare(_, _, rulings) {
+claim before release.build(_, _, rulings) {
   last rules.decide returned decided and rulings == decided
 }
 
@@ -45,11 +45,11 @@ claim before convert_and_release(_, _, _, given) {
 
 // released/ gets its name only once it's complete and synced, and its report has been written.
 claim before io.Folder.rename_new(_, _, _, _, _) {
-  release.prepare returned _ and print_report returned _ and io.write_stdout returned _
+  release.build returned _ and print_report returned _ and io.write_stdout returned _
 }
 
 // Until then, the --into folder is left closed, with any strays that it holds.
-claim before RunFolder.open_top(_) { release.prepare returned _ and print_report returned _ }
+claim before RunFolder.open_top(_) { release.build returned _ and print_report returned _ }
 
 // A folder is only removed by the run that made it, and never once the converter has been in it.
 claim before NewFolder.remove(_) { NewFolder.make returned _ and converter.run never called }
@@ -57,12 +57,12 @@ claim before NewFolder.remove(_) { NewFolder.make returned _ and converter.run n
 // Only these may change files, so a new way to do that has to be added here.
 claim never uses files except [
   files.read,
-  prepare,
+  set_up,
   converter.run,
   RunFolder.work,
   RunFolder.check_still_closed,
   survey,
-  release.prepare,
+  release.build,
   release.Staged.publish,
 ]
 
@@ -106,7 +106,7 @@ fn read_policy(path: Path) -> Policy {
 }
 
 // Returns the run's folder, and what the converter is given in it.
-fn prepare(input: Path, into: Path, policy: Policy) -> (RunFolder, List<Item>) {
+fn set_up(input: Path, into: Path, policy: Policy) -> (RunFolder, List<Item>) {
   input_prefix = "{io.real_path(input).trim_suffix("/")}/"
   made = NewFolder.make(into)
   {
@@ -176,7 +176,7 @@ fn convert_and_release(
   report.warn(warnings.about_removed_inputs(given, found))
   report.warn(warnings.about_patterns(policy.rules, found))
 
-  staged = release.prepare(folder, policy, rulings)
+  staged = release.build(folder, policy, rulings)
   print_report(report)
   staged.publish()
   report
@@ -201,7 +201,7 @@ fn run(options: Options) -> Report {
   claim if fails Failure { status: :crashed, .. } { release.Staged.publish never called }
 
   policy = read_policy(options.policy.path())
-  (folder, given) = prepare(options.input.path(), options.into.path(), policy) catch io.Error(e) {
+  (folder, given) = set_up(options.input.path(), options.into.path(), policy) catch io.Error(e) {
     fail Failure { status: :not_set_up, message: "{e}" }
   }
 

@@ -16,10 +16,10 @@ import ./unpack
 // The last step failed in a way that may have left the whole release in place, though not durably.
 pub data Unconfirmed { cause: io.Error }
 
-// A whole release that's still behind the private folder. Only `prepare` makes one.
+// A whole release that's still behind the private folder. Only `build` makes one.
 pub type Staged { run: read RunFolder }
 
-pub fn prepare(run: RunFolder, policy: Policy, rulings: [Ruling]) -> Staged {
+pub fn build(run: RunFolder, policy: Policy, rulings: [Ruling]) -> Staged {
   proved require every ruling in rulings { ruling.is_safe(policy) }
   claim if succeeds {
     fill_stage returned _ and after fill_stage returned _ { io.Folder.sync_tree returned _ }

@@ -11,7 +11,7 @@ const policy_text =
 
 data Checked { run: RunFolder, policy: Policy, rulings: List<Ruling> }
 
-fn Checked.publish(self) { prepare(@run, @policy, @rulings).publish() }
+fn Checked.publish(self) { build(@run, @policy, @rulings).publish() }
 
 fn Checked.whole_release(self) -> List<Text> {
   files: List<Text> = ["a 750", "a/b.png 640 pixels", "c.png 640 pixels"]
