@@ -60,17 +60,34 @@ fn uncaught() -> Crash { :not_started("signals can't be caught") }
 // since a level that's left open can swallow the SIGQUIT that the program ends itself with.
 fn Catcher.finish(self, seen: SignalKind?) -> Bool {
   queued = seen else waiting(@queue)
-  _ = Signals.release(@queue, false)
-  other = Signals.release(@others, false)
-  first = queued else other else {
-    _ = Signals.release(@mute, false)
+  _ = release_level(@queue)
+  strongest_other = release_level(@others)
+  first = queued else strongest_other else {
+    _ = release_level(@mute)
     return false
   }
 
-  // The strongest signal gives the exit status, but a SIGINT counts only if it came first.
-  Signals.exit_with_signal(if first is :int and other != :term { first } else { other else first })
+  Signals.exit_with_signal(final_signal(first, strongest_other))
   true
 }
+
+// Returns the strongest signal that the level received. With `failed`, the runtime would choose the
+// signal that ends the program, and that's left to `final_signal`.
+fn release_level(level: Int) -> SignalKind? { Signals.release(level, failed: false) }
+
+// The strongest signal ends the program, in the order SIGTERM, SIGINT, SIGQUIT and SIGHUP. But a
+// SIGINT counts only if it came first, so `strongest_other` leaves it out.
+table final_signal(first: SignalKind, strongest_other: SignalKind?) -> SignalKind {
+  _    | some(:term) => :term
+  :int | _           => :int
+  _    | some(other) => other
+  _    | none        => first
+}
+
+expect final_signal(each(:int, :quit, :term, :hup), :term) == :term
+expect final_signal(:int, each(none, :quit, :hup)) == :int
+expect final_signal(each(:quit, :hup), :quit) == :quit
+expect final_signal(:hup, each(none, :hup)) == :hup
 
 fn waiting(level: Int) -> SignalKind? {
   if Signals.received(level, 0) is :ok(signal) { signal } else { none }
