@@ -19,8 +19,9 @@ type Catcher {
 }
 
 // Runs `work`, which is canceled at the first SIGINT, SIGQUIT, SIGTERM or SIGHUP. This then fails,
-// and the program ends by that signal once main returns.
-pub fn until_interrupted<E>(work: concurrent fn() fails E) {
+// and the program ends by that signal once main returns. `clean_up` follows `work` however that
+// ends, while signals are still caught.
+pub fn until_interrupted<E>(work: concurrent fn() fails E, clean_up: concurrent fn() fails E) {
   catcher = Catcher.start()
   var first: SignalKind? = none
   _ = tasks.all(
@@ -29,7 +30,7 @@ pub fn until_interrupted<E>(work: concurrent fn() fails E) {
       tasks.cancel_siblings()
     },
     () => {
-      work()
+      run_with_cleanup(work, clean_up)
       tasks.cancel_siblings()
     },
   ) catch e {
@@ -38,6 +39,14 @@ pub fn until_interrupted<E>(work: concurrent fn() fails E) {
   }
 
   if catcher.finish(first) { fail Crash.interrupted }
+}
+
+// The cleanup can't be canceled. If both fail, its failure is the one that's passed on.
+fn run_with_cleanup<E>(work: fn() fails E, clean_up: fn() fails E) {
+  var failure: E? = none
+  work() catch e { failure = e }
+  tasks.uncanceled(forever, clean_up)
+  if take failure is some(cause) { fail cause }
 }
 
 fn Catcher.start() -> Catcher {

@@ -143,14 +143,10 @@ fn convert(options: Options, folder: RunFolder) {
     timeout: options.timeout else forever,
   }
 
-  until_interrupted(() => {
-    converter.run(command, folder.work(), folder.log) catch e {
-      tasks.uncanceled(forever, () => folder.check_still_closed())
-      fail e
-    }
-
-    tasks.uncanceled(forever, () => folder.check_still_closed())
-  })
+  until_interrupted(
+    work: () => converter.run(command, folder.work(), folder.log),
+    clean_up: () => folder.check_still_closed(),
+  )
 }
 
 // `given` is what the working folder holds beforehand.
