@@ -1,5 +1,6 @@
 import file_details
 import system { FakeDisk }
+import ./helpers { mode_of }
 
 with Fs, Disk, FileInfo, FileControl = FakeDisk.new()
 
@@ -12,8 +13,8 @@ fn copy_in(input: Path) {
 test "a folder's contents are copied, with private modes" {
   copy_in("scans")
   expect io.read_text("in/series/a.dcm") == "pixels"
-  expect file_details.metadata("in/series/a.dcm", false)?.mode == 0o600
-  expect file_details.metadata("in/series", false)?.mode == 0o700
+  expect mode_of("in/series/a.dcm") == 0o600
+  expect mode_of("in/series") == 0o700
 }
 
 test "a single file keeps its name" {

@@ -2,6 +2,7 @@
 import exec { Script }
 import file_details
 import server/scenarios { CommandResult, main_host, start_command }
+import ./helpers { mode_of }
 import ./modes { Mode }
 import ./packing { gzipped, zeros }
 import ./tree_model { Entry, LeftMode, Name, Place, Rules, Spelling, Tree }
@@ -36,9 +37,7 @@ fn run_converter(code: Int, act: fn(io.Folder) fails io.Error) -> CommandResult 
   })
 }
 
-fn mode_of(path: Path) -> Int? {
-  main_host().run_function(() => file_details.metadata(path, false)?.mode)
-}
+fn mode_on_machine(path: Path) -> Int? { main_host().run_function(() => mode_of(path)) }
 
 // The files in run/ that its group or other users can get to and use, going by the modes.
 fn exposed_files() -> List<Text> {
@@ -67,15 +66,15 @@ test "a tidy converter's result is released and explained" {
       `released file   0600 "out/a.png": it's listed and has no marker, so it gets the policy's mode 0640`,
       "1 released, 0 repaired, 0 withheld",
     ]
-    expect mode_of("run/released/a.png") == 0o640
-    expect mode_of("run") == 0o755 and mode_of("run/private") == 0o700
+    expect mode_on_machine("run/released/a.png") == 0o640
+    expect mode_on_machine("run") == 0o755 and mode_on_machine("run/private") == 0o700
   })
 }
 
 test "a converter that fails releases nothing" {
   on_machine(() => {
     expect run_converter(7, _ => {}) == refusal("the converter exited with code 7")
-    expect mode_of("run/released") is none
+    expect mode_on_machine("run/released") is none
   })
 }
 
@@ -84,7 +83,7 @@ test "a file beside the working folder stops the release" {
     stray: Path = each("run/copy", "run/private/copy", "run/private/stage")
     expect run_converter(0, _ => io.save(stray, "DOE"))
       == refusal("the converter left {stray} outside its working folder")
-    expect mode_of("run/released") is none
+    expect mode_on_machine("run/released") is none
   })
 }
 
@@ -133,8 +132,8 @@ test "folders that were opened are closed again, however the converter ends" {
     })
 
     expect result == refusal("the converter opened the {title} folder to other users")
-    expect mode_of("run") == 0o700 and mode_of("run/private") == 0o700
-    expect mode_of("run/released") is none
+    expect mode_on_machine("run") == 0o700 and mode_on_machine("run/private") == 0o700
+    expect mode_on_machine("run/released") is none
   })
 }
 
@@ -148,7 +147,7 @@ test "a folder that was opened and closed again stops the release" {
 
     expect result
       == refusal("the converter changed {path}, and may have opened it to other users for a time")
-    expect mode_of("run/released") is none
+    expect mode_on_machine("run/released") is none
   })
 }
 
@@ -199,7 +198,7 @@ test "nothing is released if the report's reader has gone" {
     process.close_output()
     expect process.wait_for_exit(1m) == 4
     expect process.stderr().contains("nothing was released: the report couldn't be written")
-    expect mode_of("run/released") is none
+    expect mode_on_machine("run/released") is none
   })
 }
 
@@ -335,7 +334,7 @@ test "a disk that fails while a file is unpacked stops the release, and isn't ta
 
     has_failed = main_host().edit_disk(disk => replace(edit disk.failing_calls, []).is_empty())
     if calls == most_calls { expect not has_failed and result.exit_code == 1 }
-    expect mode_of("run/released/b.png") is none
+    expect mode_on_machine("run/released/b.png") is none
     if result.exit_code != 4 {
       expect result.stdout.lines()[1..] == [
         `withheld file   0600 "out/b.png": it contains the marker "DOE"`,
@@ -371,7 +370,7 @@ test "a link doesn't get round a narrow rule" {
       `released file   0600 "out/staff/c.png": it's listed and has no marker, so it gets the policy's mode 0600`,
       "4 released, 0 repaired, 1 withheld",
     ]
-    expect result.exit_code == 1 and mode_of("run/released/staff/b.png") is none
+    expect result.exit_code == 1 and mode_on_machine("run/released/staff/b.png") is none
   })
 }
 
@@ -382,7 +381,7 @@ test "a pattern that begins with out/ is refused" {
     result = scenarios.run_command(arguments)
     expect result.exit_code == 2 and result.stdout == ""
     expect result.stderr.contains(`invalid policy: the pattern "out/staff/**"`)
-    expect mode_of("run") is none
+    expect mode_on_machine("run") is none
   })
 }
 
@@ -511,7 +510,7 @@ test "once a link is taken out of the input, the same command works" {
     main_host().run_function(() => file_details.make_symlink("a.dcm", "scan.dcm/link"))
     result = scenarios.run_command(arguments)
     expect result.exit_code == 2 and result.stdout == "" and result.stderr.contains("symbolic")
-    expect mode_of("run") is none
+    expect mode_on_machine("run") is none
 
     main_host().run_function(() => io.remove("scan.dcm/link"))
     expect run_converter(0, _ => {}).exit_code == 0
@@ -670,7 +669,7 @@ test "when any call to the disk fails after the run, the release is whole or is 
     if calls == 0 { expect result.exit_code == 4 }
     if calls == most_calls { expect not has_failed and result.exit_code == 1 }
 
-    if mode_of("run/released") is none {
+    if mode_on_machine("run/released") is none {
       expect result.exit_code == 4
       return
     }

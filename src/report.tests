@@ -1,12 +1,11 @@
 import ./findings { Fault, Findings, FoundMarker }
+import ./helpers { file }
 import ./policy { Policy }
 
 fn report_on(found: [Item], given: [Item] = []) -> Report {
   policy = Policy.parse(`{"markers": ["DOE"], "release": [{"pattern": "*.png", "mode": "0640"}]}`)
   Report.new(rules.decide(policy, found), given)
 }
-
-fn file(name: Str) -> Item { Item { names: [name], kind: :file } }
 
 test "each name has a line with its reasons, in the order of the names" {
   report = report_on([

@@ -1,4 +1,5 @@
 import ./findings { Findings }
+import ./helpers { file }
 
 const doe = FoundMarker { marker: "DOE" }
 const marked = Findings { markers: [doe] }
@@ -22,14 +23,12 @@ fn verdicts(found: [Item], copies_links: Bool = false) -> Map<Text, Verdict> {
 
 fn verdict_on(item: Item) -> Verdict { verdicts([item])[item.names[0]] }
 
-fn file(name: Str) -> Item { Item { names: [name], kind: :file } }
-
 test "a clean file gets its policy's mode, whatever harmless mode it had" {
   expect verdict_on(Item { ..file("out/a.png"), mode: each(0, 0o600, 0o777, 0o1666) })
     == :file(0o644)
 }
 
-test "each fault withholds a file" {
+test "each problem withholds a file" {
   image = file("out/a.png")
   expect verdict_on(Item { ..image, mode: each(0o4600, 0o2600) }) == :withheld([:set_id])
   expect verdict_on(Item { ..image, is_linked_outside: true }) == :withheld([:linked_outside])

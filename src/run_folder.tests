@@ -1,10 +1,9 @@
 import system { FakeDisk }
+import ./helpers { mode_of }
 
 with Fs, Disk, FileInfo, FileControl = FakeDisk.new()
 
 fn new_run() -> RunFolder { RunFolder.create(NewFolder.make("run")) }
-
-fn mode_of(path: Path) -> Int? { file_details.metadata(path, false)?.mode }
 
 test "a new run folder is closed even if the caller's mask is open" {
   Fs.default_umask = 0

@@ -1,4 +1,5 @@
 import system { FakeDisk }
+import ./helpers { mode_of }
 import ./packing { found_only, gzipped }
 
 with Fs, Disk, FileInfo, FileControl = FakeDisk.new()
@@ -7,8 +8,6 @@ fn surveyed(work: io.Folder, name: Str) -> Item {
   found = survey(work, Policy.parse(`{"markers": ["DOE"], "release": []}`))
   found.first_where(item => item.names.has(name)) else panic("it wasn't found")
 }
-
-fn mode_of(path: Path) -> Int? { file_details.metadata(path, false)?.mode }
 
 test "hard links are one item, with a marker that's deep in the file" {
   work = io.Folder.open_or_create("work")

@@ -299,65 +299,65 @@ fn walk(folder: Str, target: Str) -> Landing {
 }
 
 // Why a name is withheld, in the report's words.
-fn Tree.faults(self, name: Str) -> List<Text> {
+fn Tree.reasons_to_withhold(self, name: Str) -> List<Text> {
   node = @nodes[name]
-  var faults = List<Text>()
+  var reasons = List<Text>()
   if (node.body is :file(filling, _) and filling.is_marked)
       or (node.body is :link(target) and target.lower_ascii().contains("doe")) {
-    faults.push(`it contains the marker "DOE"`)
+    reasons.push(`it contains the marker "DOE"`)
   }
 
-  if node.body is :file(_, some(packing)) and packing.fault != "" { faults.push(packing.fault) }
-  if name.lower_ascii().contains("doe") { faults.push(`its path has the marker "DOE"`) }
+  if node.body is :file(_, some(packing)) and packing.fault != "" { reasons.push(packing.fault) }
+  if name.lower_ascii().contains("doe") { reasons.push(`its path has the marker "DOE"`) }
   if node.body is :outside_file {
-    faults.push("it has a hard link outside the working folder, so it wasn't opened")
+    reasons.push("it has a hard link outside the working folder, so it wasn't opened")
   }
 
-  if not name.starts_with("out/") { return faults + ["it isn't in out/"] }
+  if not name.starts_with("out/") { return reasons + ["it isn't in out/"] }
   if node.body is not :folder and @rules.modes_for(name).is_empty() {
-    faults.push("no pattern in the policy matches it")
+    reasons.push("no pattern in the policy matches it")
   }
 
   match node.body {
     :file(_, _) | :outside_file => if (node.mode & 0o6000) != 0 {
-      faults.push("it's set-user-ID or set-group-ID")
+      reasons.push("it's set-user-ID or set-group-ID")
     }
-    :pipe => faults.push("a pipe is never released")
+    :pipe => reasons.push("a pipe is never released")
     :folder => if not @nodes.keys()
         .any(inner => inner.starts_with("{name}/") and @is_released(inner)) {
-      faults.push("nothing in it is released")
+      reasons.push("nothing in it is released")
     }
     :link(text) => match land(name, text) {
-      :outside => faults.push("it leads outside out/")
-      :unknown => faults.push("its target has .. after a name, so it may lead outside out/")
+      :outside => reasons.push("it leads outside out/")
+      :unknown => reasons.push("its target has .. after a name, so it may lead outside out/")
       :at(other)
         if @rules.links is :copied
           and not @rules.modes_for(name).is_empty() => if not @can_be_copied(other) {
-            faults.push("it doesn't lead straight to a released file")
+            reasons.push("it doesn't lead straight to a released file")
           }
       :at(other) => if not (@nodes.get(other)?.body is some(:file(_, _)) and @is_released(other)) {
-        faults.push("it doesn't lead straight to a released file")
+        reasons.push("it doesn't lead straight to a released file")
       } else {
         reached = @released_mode(@nodes[other])
         if @rules.modes_for(name).any(allowed => (reached | allowed) != allowed) {
-          faults.push("its target's mode {octal(reached)} is broader than its own rules allow")
+          reasons.push("its target's mode {octal(reached)} is broader than its own rules allow")
         }
 
-        if faults.is_empty() and after_way_in(name, text) is not none {
-          faults.push("it wouldn't lead to its target after the release")
+        if reasons.is_empty() and after_way_in(name, text) is not none {
+          reasons.push("it wouldn't lead to its target after the release")
         }
       }
     }
   }
 
-  faults
+  reasons
 }
 
-fn Tree.is_released(self, name: Str) -> Bool { @faults(name).is_empty() }
+fn Tree.is_released(self, name: Str) -> Bool { @reasons_to_withhold(name).is_empty() }
 
 fn Tree.can_be_copied(self, name: Str) -> Bool {
   @nodes.get(name)?.body is some(:file(_, _))
-    and @faults(name).all(fault => fault == "no pattern in the policy matches it")
+    and @reasons_to_withhold(name).all(reason => reason == "no pattern in the policy matches it")
 }
 
 // The name that a released link is a copy of, if it's a copy.
@@ -401,7 +401,7 @@ pub fn Tree.expected_release(self) -> Map<Text, Text> {
         "file {octal(@mode_of_copy(name, other))} with 1 names: {contents}"
       }
       :link(target) if land(name, target) is :at(other) => "link to {other}"
-      else => panic("it has a fault")
+      else => panic("it's withheld")
     }
   }
 
@@ -434,7 +434,7 @@ pub fn Tree.expected_report(self) -> List<Text> {
     node = @nodes[name]
     subject = "{kind_word(node.body).pad_end(6)} {octal(node.mode)} \"{name}\""
     if not @is_released(name) {
-      lines.push("withheld {subject}: {@faults(name).join("; ")}")
+      lines.push("withheld {subject}: {@reasons_to_withhold(name).join("; ")}")
     } else if @copied_from(name) is some(other) {
       mode = octal(@mode_of_copy(name, other))
       lines.push(
