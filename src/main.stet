@@ -229,7 +229,7 @@ fn nothing_released(status: Status, why: Str) -> Failure {
   Failure { status, message: "nothing was released: {why}" }
 }
 
-fn main() -> u8 {
+pub fn main() -> u8 {
   options = cli.read<Options>("airlock") catch e { return cli.report(e) }
   report = run(options) catch failure {
     return io.report(failure.status.code, "airlock: {system.unquoted_line(failure.message)}")

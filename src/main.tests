@@ -1,43 +1,17 @@
 // Runs the real main on a simulated machine.
-import exec { Script }
+import exec { Exec, Script }
 import file_details
+import system
 import server/scenarios { CommandResult, main_host, start_command }
-import ./helpers { mode_of }
 import ./modes { Mode }
 import ./packing { gzipped, zeros }
 import ./tree_model { Entry, LeftMode, Name, Place, Rules, Spelling, Tree }
+import ./runs/machine {
+  arguments, input_files, make_input_folder, mode_on_machine, on_machine, policy_text,
+  run_converter, run_only, staff_policy,
+}
 
 with scenarios
-
-const policy_text = `{"markers": ["DOE"], "release": [{"pattern": "*.png", "mode": "0640"}]}`
-
-const arguments = "--policy policy.json --input scan.dcm --into run convert"
-
-fn on_machine(scene: fn()) {
-  files: [(Str, [u8]); 2] = [("policy.json", policy_text), ("scan.dcm", "name=dOE;")]
-  scenarios.run(main, autostart: false, files: files, scene)
-}
-
-// Runs a converter that does `act` in its working folder, and exits with `code`.
-fn run_only(code: Int, act: fn(io.Folder) fails io.Error) -> CommandResult {
-  Exec.register("convert", Script { steps: [:sleep(1s)], code })
-  process = start_command(arguments)
-  scenarios.wait_for(10s, () => not Exec.calls.is_empty())
-  main_host().run_function(() => act(io.Folder.open_to_edit("run/private/work")))
-
-  exit_code = process.wait_for_exit(1m) else panic("it didn't end")
-  CommandResult { exit_code, stdout: process.stdout(), stderr: process.stderr() }
-}
-
-// The same, for a converter that first makes a clean out/a.png.
-fn run_converter(code: Int, act: fn(io.Folder) fails io.Error) -> CommandResult {
-  run_only(code, work => {
-    work.save("out/a.png", "pixels", mode: 0o600)
-    act(work)
-  })
-}
-
-fn mode_on_machine(path: Path) -> Int? { main_host().run_function(() => mode_of(path)) }
 
 // The files in run/ that its group or other users can get to and use, going by the modes.
 fn exposed_files() -> List<Text> {
@@ -344,14 +318,6 @@ test "a disk that fails while a file is unpacked stops the release, and isn't ta
   })
 }
 
-const staff_policy = `
-  {
-    "markers": ["DOE"],
-    "release": [{"pattern": "*.png", "mode": "0644"}, {"pattern": "staff/**", "mode": "0600"}],
-    "folder_mode": "0755"
-  }
-  `
-
 test "a link doesn't get round a narrow rule" {
   on_machine(() => {
     scenarios.write_file("policy.json", staff_policy)
@@ -442,14 +408,7 @@ test "folders that were left open and an input that has gone are warned of" {
   })
 }
 
-// Makes the input a folder of these files.
-fn make_input_folder(names: [Text]) {
-  main_host().run_function(() => io.remove("scan.dcm"))
-  for name in names { scenarios.write_file("scan.dcm/{name}", "DOE") }
-}
-
-// Each of these is in the order of its names, which isn't the order that a walk finds them in.
-const input_files: List<Text> = ["a.dcm", "series/b.dcm", "z.dcm"]
+// Like `input_files`, these are in the order of their names.
 const given_folders: List<Text> = [".", "home", "in", "in/series", "out", "tmp"]
 
 type Fate = kept | removed | moved_to_out | moved_away | replaced_by_folder
