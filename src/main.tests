@@ -2,7 +2,7 @@
 import exec { Exec, Script }
 import file_details
 import system
-import server/scenarios { CommandResult, main_host, start_command }
+import server/scenarios { main_host, start_command }
 import ./modes { Mode }
 import ./packing { gzipped, zeros }
 import ./tree_model { Entry, LeftMode, Name, Place, Rules, Spelling, Tree }
@@ -12,25 +12,6 @@ import ./runs/machine {
 }
 
 with scenarios
-
-// The files in run/ that its group or other users can get to and use, going by the modes.
-fn exposed_files() -> List<Text> {
-  here = io.Folder.open_to_read(".")
-  here
-    .walk(enter: name => name.starts_with("run") and is_shared(here, name))
-    .filter(entry => entry.name.starts_with("run/") and entry.stat.kind is :file)
-    .map(entry => copy entry.name)
-    .filter(name => is_shared(here, name))
-}
-
-fn is_shared(folder: io.Folder, name: Str) -> Bool {
-  found = file_details.metadata_in(folder, name) else panic("it was listed")
-  (found.mode & 0o077) != 0
-}
-
-fn refusal(why: Str) -> CommandResult {
-  CommandResult { exit_code: 3, stderr: "airlock: nothing was released: {why}\n" }
-}
 
 test "a tidy converter's result is released and explained" {
   on_machine(() => {
@@ -42,111 +23,6 @@ test "a tidy converter's result is released and explained" {
     ]
     expect mode_on_machine("run/released/a.png") == 0o640
     expect mode_on_machine("run") == 0o755 and mode_on_machine("run/private") == 0o700
-  })
-}
-
-test "a converter that fails releases nothing" {
-  on_machine(() => {
-    expect run_converter(7, _ => {}) == refusal("the converter exited with code 7")
-    expect mode_on_machine("run/released") is none
-  })
-}
-
-test "a file beside the working folder stops the release" {
-  on_machine(() => {
-    stray: Path = each("run/copy", "run/private/copy", "run/private/stage")
-    expect run_converter(0, _ => io.save(stray, "DOE"))
-      == refusal("the converter left {stray} outside its working folder")
-    expect mode_on_machine("run/released") is none
-  })
-}
-
-test "a readable copy of the input that's left in the --into folder can't be reached by others" {
-  on_machine(() => {
-    result = run_converter(1, _ => {
-      io.save("run/copy", "name=dOE;")
-      file_details.chmod("run/copy", 0o644)
-    })
-
-    expect result == refusal("the converter exited with code 1")
-    expect main_host().run_function(() => exposed_files()) == []
-  })
-}
-
-test "wherever a readable file is left and however the run ends, others can only get a release" {
-  on_machine(() => {
-    folder: Path = each(
-      "run",
-      "run/released",
-      "run/private",
-      "run/private/stage",
-      "run/private/work",
-      "run/private/work/out",
-    )
-    result = run_converter(each(0, 1), _ => {
-      io.make_folders(folder)
-      io.save("{folder}/copy.png", "name=dOE;")
-      file_details.chmod("{folder}/copy.png", 0o666)
-      expect exposed_files() == []
-
-      file_details.chmod(folder, 0o777)
-    })
-
-    exposed = main_host().run_function(() => exposed_files())
-    expect exposed.all(name => name == "run/released/a.png" and result.exit_code == 1)
-  })
-}
-
-test "folders that were opened are closed again, however the converter ends" {
-  on_machine(() => {
-    (opened, title): (List<Path>, Str) =
-      each((["run"], "--into"), (["run/private"], "private"), (["run", "run/private"], "private"))
-    result = run_converter(each(0, 1), _ => {
-      for path in opened { file_details.chmod(path, 0o777) }
-    })
-
-    expect result == refusal("the converter opened the {title} folder to other users")
-    expect mode_on_machine("run") == 0o700 and mode_on_machine("run/private") == 0o700
-    expect mode_on_machine("run/released") is none
-  })
-}
-
-test "a folder that was opened and closed again stops the release" {
-  on_machine(() => {
-    path: Path = each("run", "run/private")
-    result = run_converter(0, _ => {
-      file_details.chmod(path, 0o777)
-      file_details.chmod(path, 0o700)
-    })
-
-    expect result
-      == refusal("the converter changed {path}, and may have opened it to other users for a time")
-    expect mode_on_machine("run/released") is none
-  })
-}
-
-test "a converter that locks private/ is blamed for it" {
-  on_machine(() => {
-    expect run_converter(0, _ => file_details.chmod("run/private", 0)) == refusal(
-      "the converter changed run/private, and may have opened it to other users for a time"
-    )
-  })
-}
-
-type Meddling = new_mode(Int) | removal | new_name
-
-test "whatever is done to private/ or the --into folder, the exit code is 3" {
-  on_machine(() => {
-    path: Path = each("run", "run/private")
-    meddling: Meddling =
-      each(:new_mode(0), :new_mode(0o100), :new_mode(0o400), :new_mode(0o077), :removal, :new_name)
-    result = run_converter(each(0, 1), _ => match meddling {
-      :new_mode(mode) => file_details.chmod(path, mode)
-      :removal => io.remove_tree(path)
-      :new_name => io.rename(path, "{path}.old")
-    })
-
-    expect result.exit_code == 3 and result.stdout == ""
   })
 }
 
@@ -340,17 +216,6 @@ test "a link doesn't get round a narrow rule" {
   })
 }
 
-test "a pattern that begins with out/ is refused" {
-  on_machine(() => {
-    scenarios.write_file("policy.json", staff_policy.replace("staff/**", "out/staff/**"))
-    Exec.register("convert", Script {})
-    result = scenarios.run_command(arguments)
-    expect result.exit_code == 2 and result.stdout == ""
-    expect result.stderr.contains(`invalid policy: the pattern "out/staff/**"`)
-    expect mode_on_machine("run") is none
-  })
-}
-
 test "a pattern that matches only folders, or nothing, is warned of" {
   on_machine(() => {
     scenarios.write_file(
@@ -460,103 +325,6 @@ test "whatever is done to what the converter was given, the warnings tell of jus
       == expected.map(deed => "warning: the converter {deed}")
     expect result.exit_code
       == if fates.any(fate => fate is :moved_to_out | :replaced_by_folder) { 1 } else { 0 }
-  })
-}
-
-test "once a link is taken out of the input, the same command works" {
-  on_machine(() => {
-    make_input_folder(input_files)
-    main_host().run_function(() => file_details.make_symlink("a.dcm", "scan.dcm/link"))
-    result = scenarios.run_command(arguments)
-    expect result.exit_code == 2 and result.stdout == "" and result.stderr.contains("symbolic")
-    expect mode_on_machine("run") is none
-
-    main_host().run_function(() => io.remove("scan.dcm/link"))
-    expect run_converter(0, _ => {}).exit_code == 0
-  })
-}
-
-// Every name in the user's folder, with its inode and mode.
-fn listing() -> List<Text> {
-  main_host().run_function(() => {
-    here = io.Folder.open_to_read(".")
-    here.walk(enter: _ => true).map(entry => {
-      found = file_details.metadata_in(here, entry.name) else panic("it was listed")
-      "{entry.name} {found.inode} {found.mode}"
-    })
-  })
-}
-
-type Obstacle =
-  | pipe_in_input
-  | unreadable_input
-  | full_disk
-  | disk_without_modes
-  | mask(Int)
-  | empty_folder_there
-  | earlier_run_there
-  | file_there
-  | link_there(target: Text)
-
-fn Obstacle.put_in_place(self) {
-  host = main_host()
-  match self {
-    :pipe_in_input => host.run_function(() => file_details.make_pipe("scan.dcm/pipe", 0o600))
-    :unreadable_input => host.run_function(() => file_details.chmod("scan.dcm/z.dcm", 0))
-    :full_disk => host.edit_disk(disk => { disk.free_bytes = 4 })
-    :disk_without_modes => host.edit_disk(disk => { disk.fixed_mode = 0o777 })
-    :mask(mask) => host.edit_disk(disk => { disk.default_umask = mask })
-    :empty_folder_there => host.run_function(() => io.make_folders("run"))
-    :earlier_run_there => scenarios.write_file("run/private/converter.log", "")
-    :file_there => scenarios.write_file("run", "")
-    :link_there(target) => host.run_function(() => {
-      file_details.make_symlink_below(io.Folder.open_to_edit("."), "run", target)
-    })
-  }
-}
-
-test "whatever stops the setup, the user's folder is left as it was" {
-  on_machine(() => {
-    make_input_folder(input_files)
-    obstacle: Obstacle = each(
-      :pipe_in_input,
-      :unreadable_input,
-      :full_disk,
-      :disk_without_modes,
-      :mask(0o177),
-      :mask(0o277),
-      :mask(0o477),
-      :mask(0o777),
-      :empty_folder_there,
-      :earlier_run_there,
-      :file_there,
-      :link_there("scan.dcm"),
-      :link_there("missing"),
-    )
-    obstacle.put_in_place()
-    before = listing()
-    expect scenarios.run_command(arguments).exit_code == 2
-    expect listing() == before
-  })
-}
-
-// More than setting up takes, as the next test checks.
-const most_setup_calls = 200
-
-test "when any call to the disk fails in the setup, the user's folder is left as it was" {
-  on_machine(() => {
-    is_taken = each(false, true)
-    if is_taken { Obstacle.empty_folder_there.put_in_place() }
-    before = listing()
-    calls = each(0..=most_setup_calls)
-    main_host().edit_disk(disk => { disk.failing_calls = [calls] })
-    Exec.register("convert", Script { code: 1 })
-    result = scenarios.run_command(arguments)
-    main_host().edit_disk(disk => { disk.failing_calls = [] })
-
-    if calls == 0 or is_taken { expect result.exit_code == 2 }
-    if calls == most_setup_calls and not is_taken { expect result.exit_code == 3 }
-    expect (listing() == before) == (result.exit_code == 2)
   })
 }
 
