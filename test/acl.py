@@ -1,12 +1,12 @@
 #!/usr/bin/env python3
 """Checks that no ACL or extended attribute gives access, or carries data, past the policy."""
 import errno
-import json
 import os
 import struct
-import subprocess
 import sys
 from pathlib import Path
+
+from common import run_airlock, set_policy
 
 # Full access for the owner, user 1234, the group, the mask and others, in Linux's encoding.
 ACL = struct.pack("<I", 2) + b"".join(
@@ -32,14 +32,11 @@ except OSError as error:
     sys.exit(0)
 
 Path("a.dcm").write_text("DOE")
-Path("policy.json").write_text(
-    json.dumps({"markers": ["DOE"], "release": [{"pattern": "*.png", "mode": "0640"}]})
-)
+set_policy(["DOE"], {"*.png": "0640"})
 
 
 def exit_code(into, converter):
-    options = ["--policy", "policy.json", "--input", "a.dcm", "--into", into]
-    return subprocess.run([os.environ["PROGRAM"], *options, sys.executable, "-c", converter]).returncode
+    return run_airlock([sys.executable, "-c", converter], into=into).returncode
 
 
 assert exit_code("shared/run", CONVERTER) == 0

@@ -2,7 +2,6 @@
 """Packs generated files with Python's own libraries, and compares the report with a plain model's."""
 import gzip
 import io
-import json
 import lzma
 import os
 import random
@@ -13,6 +12,8 @@ import zipfile
 import zlib
 from dataclasses import dataclass, field
 from pathlib import Path
+
+from common import run_airlock, set_policy
 
 MARKERS = ["DOE^JANE", "Müller"]
 ENCODINGS = ["utf-8", "utf-16-le", "utf-16-be", "utf-32-le", "utf-32-be", "latin-1"]
@@ -121,12 +122,9 @@ def reasons_for(contents, limit=10**10):
     for number, data in enumerate(contents):
         Path(f"made/{number:06}").write_bytes(data)
     Path("a.dcm").write_text(" ".join(MARKERS), encoding="utf-8")
-    policy = {"markers": MARKERS, "release": [{"pattern": "*", "mode": "0640"}], "max_unpacked_bytes": limit}
-    Path("policy.json").write_text(json.dumps(policy))
-    options = ["--policy", "policy.json", "--input", "a.dcm", "--into", "run"]
-    converter = ["sh", "-c", 'cp -r "$0"/. out', os.path.abspath("made")]
-    run = subprocess.run([os.environ["PROGRAM"], *options, *converter], stdout=subprocess.PIPE)
-    lines = run.stdout.decode().split("\n")[:-2]
+    set_policy(MARKERS, {"*": "0640"}, max_unpacked_bytes=limit)
+    run = run_airlock(["sh", "-c", 'cp -r "$0"/. out', os.path.abspath("made")])
+    lines = run.stdout.split("\n")[:-2]
     assert run.returncode in (0, 1) and len(lines) == len(contents), run
     reasons = [line.split(": ", 1)[1] if line.startswith("withheld") else "" for line in lines]
     released = {int(path.name): path.read_bytes() for path in Path("run/released").iterdir()}
@@ -215,10 +213,10 @@ def check_warnings(inputs):
         else:
             expected.append(f'the marker "{marker}" wasn\'t found in any input')
 
-    Path("policy.json").write_text(json.dumps({"markers": [*MARKERS, "ROE^RICH"], "release": []}))
-    options = ["--policy", "policy.json", "--input", "made", "--into", "run"]
-    run = subprocess.run([os.environ["PROGRAM"], *options, "true"], stdout=subprocess.PIPE, check=True)
-    for line, warning in zip(run.stdout.decode().split("\n")[:-2], expected, strict=True):
+    set_policy([*MARKERS, "ROE^RICH"], {})
+    run = run_airlock(["true"], input_path="made")
+    assert run.returncode == 0, run
+    for line, warning in zip(run.stdout.split("\n")[:-2], expected, strict=True):
         assert line == f"warning: {warning}", (line, warning)
 
 

@@ -9,8 +9,10 @@ from concurrent.futures import ThreadPoolExecutor
 from pathlib import Path
 from signal import SIGHUP, SIGINT, SIGQUIT, SIGTERM
 
+from common import command_line, set_policy
+
 Path("a.dcm").write_text("DOE")
-Path("policy.json").write_text('{"markers": ["DOE"], "release": [{"pattern": "*", "mode": "0644"}]}')
+set_policy(["DOE"], {"*": "0644"})
 
 OPENED = "airlock: nothing was released: the converter opened the private folder to other users\n"
 INTERRUPTED = "airlock: nothing was released: the run was interrupted\n"
@@ -40,9 +42,9 @@ def wait_until(is_done):
 
 
 def start(folder, options, converter, handling="--default-signal"):
-    command = [os.environ["PROGRAM"], "--policy", "policy.json", "--input", "a.dcm", "--into", folder, *options]
+    command = command_line(["sh", "-c", converter], into=folder, options=options)
     process = subprocess.Popen(
-        ["sh", "-c", 'ulimit -c 0; exec "$@"', "sh", "env", handling, *command, "sh", "-c", converter],
+        ["sh", "-c", 'ulimit -c 0; exec "$@"', "sh", "env", handling, *command],
         stdout=subprocess.PIPE,
         stderr=subprocess.STDOUT,
         text=True,

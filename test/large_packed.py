@@ -3,10 +3,11 @@
 import gzip
 import os
 import struct
-import subprocess
 import zipfile
 import zlib
 from pathlib import Path
+
+from common import run_airlock, set_policy
 
 BLOCK = bytes(1 << 24)
 BLOCKS = 257
@@ -51,10 +52,8 @@ with zipfile.ZipFile("made/many.zip", "w", zipfile.ZIP_DEFLATED) as archive:
         archive.writestr(f"{number}.dcm", "pixels")
 
 Path("a.dcm").write_text("DOE^JANE")
-Path("policy.json").write_text('{"markers": ["DOE^JANE"], "release": [{"pattern": "*", "mode": "0640"}]}')
-options = ["--policy", "policy.json", "--input", "a.dcm", "--into", "run"]
-converter = ["sh", "-c", 'cp "$0"/* out', os.path.abspath("made")]
-run = subprocess.run([os.environ["PROGRAM"], *options, *converter], stdout=subprocess.PIPE, text=True)
+set_policy(["DOE^JANE"], {"*": "0640"})
+run = run_airlock(["sh", "-c", 'cp "$0"/* out', os.path.abspath("made")])
 assert sorted(os.listdir("run/released")) == ["clean.gz", "many.zip"], run
 assert [line.split('"out/')[1] for line in run.stdout.splitlines() if line.startswith("withheld")] == [
     'marked.zip": it contains the marker "DOE^JANE" (entry "scan.nii")',

@@ -1,10 +1,10 @@
 #!/usr/bin/env python3
 """Checks every short link target against where Linux itself says that it leads."""
 import itertools
-import json
 import os
-import subprocess
 from pathlib import Path
+
+from common import run_airlock, set_policy
 
 STEPS = ["..", ".", "", "a.png", "d", "alias", "out"]
 SHORT = ["/".join(steps) for size in range(1, 5) for steps in itertools.product(STEPS, repeat=size)]
@@ -31,11 +31,8 @@ def run(links):
     for name, target in made.items():
         os.symlink(target, tree / name)
 
-    policy = {"markers": ["DOE"], "release": [{"pattern": "*", "mode": "0600"}], "links": links}
-    Path("policy.json").write_text(json.dumps(policy))
-    options = ["--policy", "policy.json", "--input", "a.dcm", "--into", f"runs/{links}"]
-    converter = ["cp", "-a", f"{tree.resolve()}/.", "out"]
-    assert subprocess.run([os.environ["PROGRAM"], *options, *converter], stdout=subprocess.DEVNULL).returncode == 1
+    set_policy(["DOE"], {"*": "0600"}, links=links)
+    assert run_airlock(["cp", "-a", f"{tree.resolve()}/.", "out"], into=f"runs/{links}").returncode == 1
     return work, REAL / links / "released", made
 
 

@@ -3,8 +3,9 @@
 import json
 import os
 import re
-import subprocess
 from pathlib import Path
+
+from common import run_airlock, set_policy
 
 # In another case, some of these change their length, or whether they fit in Latin-1.
 MARKERS = ["Doe^Jane", "Müller", "Émile^Zoë", "Größe", "Croÿ", "CROŸ", "Οδός", "İpek", "Иванов", "𐐔𐐰𐑅"]
@@ -38,13 +39,11 @@ def check(marker, spelling, folder):
         expected["link"] = f"it contains the marker {quoted}; it doesn't lead straight to a released file"
 
     (folder / "a.dcm").write_bytes(spelling)
-    policy = {"markers": [marker], "release": [{"pattern": "*", "mode": "0644"}]}
-    (folder / "policy.json").write_text(json.dumps(policy))
-    options = ["--policy", "policy.json", "--input", "a.dcm", "--into", "run"]
+    set_policy([marker], {"*": "0644"})
     converter = ["sh", "-c", 'cp -a "$0"/* out; cat in/a.dcm', tree.resolve()]
-    run = subprocess.run([os.environ["PROGRAM"], *options, *converter], cwd=folder, stdout=subprocess.PIPE)
+    run = run_airlock(converter, input_path=folder / "a.dcm", into=folder / "run")
 
-    lines = run.stdout.decode().split("\n")
+    lines = run.stdout.split("\n")
     case = f"{marker} as {spelling}: {lines}"
     withheld = [line.split('"out/', 1)[1] for line in lines if line.startswith("withheld")]
     reasons = {line.split('"')[0].split("-")[0]: line.rsplit(": ", 1)[1] for line in withheld}
