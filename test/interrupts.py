@@ -18,11 +18,13 @@ OPENED = "airlock: nothing was released: the converter opened the private folder
 INTERRUPTED = "airlock: nothing was released: the run was interrupted\n"
 TIMED_OUT = "airlock: nothing was released: the converter's processes were still running at the time limit\n"
 OPEN = "chmod -R a+rX ../..;"
-DAEMON = "touch out/a.png; setsid sleep 30 & echo $! > tmp/daemon;"
+DAEMON = "touch out/a.png; echo $$ > tmp/converter; setsid sleep 30 & echo $! > tmp/daemon;"
 READY = "touch tmp/ready;"
 
 # Each is the options, the converter and the message. The signals start once it has made tmp/ready.
 RUNS = {
+    "plain": (["--timeout", "60s"], f"{DAEMON} {READY} exec sleep 60", INTERRUPTED),
+    "writable": (["--timeout", "60s"], f"chmod 777 .. ../..; {DAEMON} {READY} wait", OPENED),
     "quick": ([], f"{OPEN} {DAEMON} {READY} wait", OPENED),
     "slow": ([], f"trap 'sleep 1; exit 1' TERM; {OPEN} {DAEMON} {READY} wait", OPENED),
     "deaf": ([], f"trap '' TERM; {DAEMON} {READY} wait", INTERRUPTED),
@@ -80,14 +82,14 @@ def check(case):
         process.send_signal(SIGINT)
 
     printed = process.communicate()[0]
-    daemon = int((folder / "private/work/tmp/daemon").read_text())
-    is_running = status(daemon)["State"][0] != "Z"
-    if is_running:
-        os.kill(daemon, signal.SIGKILL)
+    pids = [int((folder / "private/work/tmp" / name).read_text()) for name in ["converter", "daemon"]]
+    running = [pid for pid in pids if status(pid)["State"][0] != "Z"]
+    for pid in running:
+        os.kill(pid, signal.SIGKILL)
 
     modes = [path.stat().st_mode & 0o777 for path in (folder, folder / "private")]
-    ending = (process.returncode, printed, is_running, modes, os.listdir(folder))
-    assert ending == (-first, message, False, [0o700, 0o700], ["private"]), (folder, ending)
+    ending = (process.returncode, printed, running, modes, os.listdir(folder))
+    assert ending == (-first, message, [], [0o700, 0o700], ["private"]), (folder, ending)
 
 
 with ThreadPoolExecutor(8) as pool:

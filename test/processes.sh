@@ -1,5 +1,5 @@
 #!/bin/bash
-# Crashes, signals and background writers, with real processes.
+# Crashes and background writers, with real processes. interrupts.py has the signals that are caught.
 set -eu
 . "$(dirname "$0")/common.sh"
 
@@ -12,9 +12,7 @@ is_gone() {
 # Starts a run in the background, as $wrapper, and waits until its converter has written tmp/pid.
 start_run() {
   rm -rf run
-  # A background job starts with SIGINT and SIGQUIT ignored, and under nohup, SIGHUP too.
-  env --default-signal=HUP,INT,QUIT \
-    "$PROGRAM" --policy policy.json --input scans --into run --timeout 60s sh -c "$1" > report 2> errors &
+  "$PROGRAM" --policy policy.json --input scans --into run --timeout 60s sh -c "$1" > report 2> errors &
   wrapper=$!
   wait_until test -s run/private/work/tmp/pid
 }
@@ -86,38 +84,13 @@ expect_released 'last.png f 640'
 expect_crash 'exited with code 1' sh -c 'setsid sleep 60 & echo $! > tmp/pid; exit 1'
 is_gone "$(cat run/private/work/tmp/pid)" || fail "a process outlived the run"
 
-# The wrapper is stopped, or killed.
-ulimit -c 0
-for signal in 1 2 3 15 9; do
-  start_run 'touch out/a.png; echo $$ > tmp/pid; exec sleep 60'
-  kill "-$signal" "$wrapper"
-  code=0
-  wait "$wrapper" 2> /dev/null || code=$?
-  [ "$code" = $((128 + signal)) ] || fail "signal $signal gave exit code $code"
-  wait_until is_gone "$(cat run/private/work/tmp/pid)"
-  expect_nothing_released
-done
-
-# Unless it's killed, the wrapper also stops a daemon and closes the folders again.
-for signal in HUP INT QUIT TERM; do
-  start_run 'chmod 777 .. ../..; setsid sleep 20 & echo $! > tmp/pid; wait'
-  kill "-$signal" "$wrapper"
-  wait "$wrapper" 2> /dev/null || true
-  [ "$(stat -c %a run run/private)" = $'700\n700' ] || fail "SIG$signal left the folders open"
-  is_gone "$(cat run/private/work/tmp/pid)" || fail "SIG$signal left a daemon running"
-done
-
-# So it does if Ctrl-C is pressed again while the converter is tidying up.
-start_run 'trap "sleep 1; exit 1" TERM; chmod -R a+rX ../..; setsid sleep 20 & echo $! > tmp/pid; wait'
-kill -INT "$wrapper"
-sleep 0.5
-kill -INT "$wrapper" 2> /dev/null || true
+# Killing the wrapper kills the converter too.
+start_run 'touch out/a.png; echo $$ > tmp/pid; exec sleep 60'
+kill -KILL "$wrapper"
 code=0
 wait "$wrapper" 2> /dev/null || code=$?
-[ "$(stat -c %a run run/private)" = $'700\n700' ] || fail "a second Ctrl-C left the folders open"
-is_gone "$(cat run/private/work/tmp/pid)" || fail "a second Ctrl-C left a daemon running"
-[ "$code" = 130 ] || fail "a second Ctrl-C gave exit code $code"
-expect_text errors 'opened the private folder'
+[ "$code" = 137 ] || fail "SIGKILL gave exit code $code"
+wait_until is_gone "$(cat run/private/work/tmp/pid)"
 expect_nothing_released
 
 # A second run can't use the same folder, and a writer that the converter didn't start is noticed.
