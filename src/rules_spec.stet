@@ -90,12 +90,6 @@ spec fn is_allowed(policy: Policy, name: Str, mode: Permissions) -> Bool {
   }
 }
 
-proof fn may_narrow_copy(policy: Policy, found: [Item], file: CleanFile, mode: Permissions) {
-  claim if may_copy(policy, found, file.source, file.mode) and modes.is_within(mode, file.mode) {
-    may_copy(policy, found, file.source, mode)
-  }
-}
-
 // A step in the proof of `decide`: a copy that's within a clean file's mode is within its rules.
 proof fn copies_are_allowed(
   policy: Policy,
@@ -114,13 +108,5 @@ proof fn copies_are_allowed(
 
   claim every decision in decisions {
     if decision.verdict is :copied_link(source, mode) { may_copy(policy, found, source, mode) }
-  } by {
-    if decision.verdict is :copied_link(_, mode) {
-      prove every _, file in earlier.clean_files {
-        if modes.is_within(mode, file.mode) { may_copy(policy, found, file.source, mode) }
-      } by {
-        may_narrow_copy(policy, found, file, mode)
-      }
-    }
   }
 }
