@@ -1,17 +1,18 @@
 # airlock
 
-Runs a converter in a closed folder, and inspects the modes, links and contents of everything it made before releasing any of it. It's for testing a third party's converter, on Linux, with made-up data that contains marker strings.
+airlock runs a converter in a closed folder on Linux, and inspects the modes, links and contents of everything that it made before releasing any of it.
 
-It isn't a sandbox: the converter has your rights, and what it writes to a fixed path elsewhere isn't seen. Packed data is recognized only at the start of a file or an entry, so compression inside a PNG, a PDF or a DICOM file isn't opened. Markers aren't found there, in base64, in pixels, or in character sets that aren't listed below, such as Latin-2. Such a file is reported as having no marker. A temporary file that's gone by the end of the run isn't seen.
+It's for testing a third party's converter, which may leave readable temporary files or stray copies of its input. You give it made-up data that contains marker strings, such as a patient's name, and a policy that says what may be released. airlock repairs harmless mode problems, withholds whatever else breaks the policy, and explains every decision. Read its [limits](#limits) before you rely on a clean report.
 
-Paths over 4 KB are slow, in the input or the results: a tree with paths of 6 KB takes minutes.
+## A first run
+Build the program from the top of this project, and move to an empty folder:
 
-## Running it
-`stet build` writes the program to tmp/main. Put that on your PATH as `airlock`.
-
-    airlock --policy FILE --input PATH --into FOLDER [--timeout TIME] CONVERTER [ARGUMENT...]
-
-The converter starts with a umask of 077, in a folder where `in/` has a copy of the input and `out/` is for its results. Its TMPDIR and HOME are in there too. Here's a careless one:
+```sh
+stet build -o tmp/airlock
+PATH="$PWD/tmp:$PATH"
+cd "$(mktemp -d)"
+```
+Then make an input and a policy, and run a careless converter:
 
 ```sh
 echo 'DOE^JANE pixels' > scan.dcm
@@ -27,6 +28,8 @@ airlock --policy policy.json --input scan.dcm --into run sh -c '
   cp in/scan.dcm tmp/copy; chmod 644 tmp/copy; ln tmp/copy out/preview.png
   ln -s /etc/passwd out/users.png'
 ```
+airlock prints this report, and exits with 1:
+
 ```text
 withheld file   0644 "out/preview.png" (hard link to "tmp/copy"): it contains the marker "DOE^JANE"
 repaired file   0666 "out/scan.png": it's listed and has no marker, but its mode was too broad, and is now 0640
@@ -34,7 +37,12 @@ withheld link   0777 "out/users.png": it leads outside out/
 withheld file   0644 "tmp/copy": it contains the marker "DOE^JANE"; it isn't in out/
 0 released, 1 repaired, 3 withheld
 ```
-What was released or repaired is now in run/released/. Everything that the converter made, and what it printed (converter.log), stays in run/private/, which only you can enter. Delete that when you've finished with it. Each run needs a new `--into` folder.
+What was released or repaired is now in run/released/. Everything that the converter made, and what it printed (converter.log), stays in run/private/, which only you can enter. Delete that when you've finished with it.
+
+## The command
+    airlock --policy FILE --input PATH --into FOLDER [--timeout TIME] CONVERTER [ARGUMENT...]
+
+The input is a file or a folder, and each run needs a new `--into` folder. The converter starts with a umask of 077, in a working folder where in/ has a copy of the input and out/ is for its results. Its TMPDIR and HOME are in there too. airlock waits for every process that the converter starts, with no time limit unless `--timeout` gives one, such as `10m`.
 
 The report also warns of careless acts, such as removing an input, or leaving a folder that the converter was given open to other users. Warnings don't change the exit code.
 
@@ -49,13 +57,28 @@ The report also warns of careless acts, such as removing an input, or leaving a 
 A signal, a panic (101) or a lack of memory (102) ends it with another code. released/ is then whole or absent. Ctrl-C gives the converter two seconds to stop, kills what's left and closes the folders. Pressing it again doesn't cut that short.
 
 ## The policy
-- `markers` are the strings that nothing released may have in its contents, its path or its link's target. Each is looked for as written, in capitals and in small letters, and each of those in UTF-8, in UTF-16 and UTF-32 of either byte order, in Latin-1 if all its characters fit, and as plain ASCII JSON. In that, every character beyond ASCII is `\u` and four hex digits, or a surrogate pair of those, and `"` and `\` have a backslash before them, as in `M\u00dcLLER`. ASCII case is ignored, in hex digits too. Other spellings are missed unless they're listed too: another mix of cases beyond ASCII (`Émile^Zoë` for the marker `ÉMILE^ZOË`), an accent that's written as a character of its own, or other escapes. Those include JSON's `\/`, `\n` and `\u005e`, JSON that escapes only some of those characters or escapes them twice, and `%5E`.
-- `release` lists what may be released from out/, and the mode that it gets. A pattern with no slash matches a name at any depth, `./a.png` matches only at the top, and `staff/**` matches all of a folder. Where several rules apply, even through different hard links, a file gets only the permissions that they all give. A symbolic link that's kept as a link is withheld if its target gets more than the link's own rules give. Patterns start inside out/, so one that begins with `out/` is refused, and `./out/**` means a folder named out among the results. A pattern that matches nothing but folders gets a warning, and a withheld name counts as a match.
+The policy is a JSON object with these fields, of which the first two are required:
+- `markers` lists the strings that nothing released may have in its contents, its path or its link's target.
+- `release` lists the rules for what may be released from out/. Each has a `pattern`, and the `mode` that a matching file gets.
 - `folder_mode` is the mode of released folders. It's 0700 by default.
 - `max_unpacked_bytes` is the most that decompressing one file may yield, added up over all its levels. It's a positive whole number, and 10000000000 by default.
 - `links` is `"keep"`, the default, which releases symbolic links as links, or `"copy"`, which releases them as ordinary files.
 
-## Copied links
+### Markers
+Each marker is looked for as written, in capitals and in small letters, and ASCII case is always ignored. Each of those forms is looked for in:
+- UTF-8
+- UTF-16 and UTF-32, in either byte order
+- Latin-1, if all of its characters fit
+- plain ASCII JSON, as in `M\u00dcLLER`
+
+In that JSON, every character beyond ASCII is `\u` and four hex digits of either case, or a surrogate pair of those, and `"` and `\` have a backslash before them.
+
+### Patterns and modes
+A pattern with no slash matches a name at any depth, `./a.png` matches only at the top, and `staff/**` matches all of a folder. Patterns start inside out/, so one that begins with `out/` is refused, and `./out/**` means a folder named out among the results. A pattern that matches nothing but folders gets a warning, and a withheld name counts as a match.
+
+Where several rules apply, even through different hard links, a file gets only the permissions that they all give. A symbolic link that's kept as a link is withheld if its target gets more than the link's own rules give.
+
+### Copied links
 With `"links": "copy"`, released/ holds no symbolic link, so it can be passed on by a route that drops them. A link that a pattern lists is released as a file of its own, with the bytes of the file that it leads to. It counts as released, and never as repaired:
 
 ```text
@@ -78,16 +101,45 @@ gzip, zip and tar are recognized by their contents, in the results, the inputs a
 | `it's nested too deeply` | There are more than 8 levels. Each gzip, zip or tar is one. |
 | `it unpacks to more than 1000 bytes` | It's over `max_unpacked_bytes`. Nothing more of it is decompressed. |
 
-The report gives a file's markers and its first fault, each with the entry of the outermost zip or tar to look in, as in `it contains the marker "DOE^JANE" (entry "day1/a.nii.gz")`. Entries after a fault are still searched. But if the size of a zip entry that isn't deflated is wrong, later entries may be taken for part of it, so the damaged file's line may miss their markers.
+The report gives a file's markers and its first fault, each with the entry of the outermost zip or tar to look in, as in `it contains the marker "DOE^JANE" (entry "day1/a.nii.gz")`. Entries after a fault are still searched.
 
 An input with any of these faults anywhere in it, other than being unsafe to unpack, gets a warning that it `couldn't be searched in full`. It's then never said to contain no marker, and a missing marker is only said not to have been found.
 
-Nothing is unpacked to the disk. It takes a few MB of memory at any size, and about 30 bytes more for each entry of a zip.
+Nothing is unpacked to the disk.
+
+## Limits
+**Some of what a converter does isn't seen.**
+- airlock isn't a sandbox. The converter has your rights, and what it writes to a fixed path elsewhere isn't seen.
+- A temporary file that's gone by the end of the run isn't seen.
+- A crash inside a shell's pipeline isn't seen if the shell exits with 0.
+
+**Some markers are missed,** and a listed file is then released as having no marker.
+- .lzma, raw zlib and NRRD with gzip aren't recognized as packed.
+- Packed data is recognized only at the start of a file or an entry. So compression inside a PNG, a PDF or a DICOM file isn't opened, and nor is a self-extracting zip.
+- Markers aren't found in base64, in pixels, or in other character sets, such as Latin-2.
+- Other spellings are missed unless the policy lists them too. Examples are another mix of cases beyond ASCII (`Émile^Zoë` for the marker `ÉMILE^ZOË`), and an accent that's written as a character of its own.
+- Other escapes are missed in the same way. They include `%5E`, JSON's `\/`, `\n` and `\u005e`, and JSON that escapes only some characters or escapes them twice.
+
+**A few clean files are withheld.**
+- Rarely, a streamed zip that's stored in another is called damaged.
+- UTF-16 text is said to contain a marker if its bytes differ from the marker's only as ASCII case would, as those of `ふとう` do from `さとう`.
+- A tar from Go is called unsafe to unpack if its top folder's name has no ASCII in it.
+- Plain data that starts with a packed format's signature, such as a CSV that starts with `BZh1`, is taken for that format.
+
+**Some checks have gaps.**
+- If the size of a zip entry that isn't deflated is wrong, later entries may be taken for part of it. The file is withheld as damaged, but its line may miss their markers.
+- Noticing a folder that was opened for just a moment relies on the disk to keep status change times.
+- A change to a file after its inspection is noticed by its size, its time and its xxHash checksum, all of which a hostile program could match. The copy is still searched for markers.
+- If a signal that airlock doesn't catch, such as SIGKILL, ends it, the converter is killed. But the converter's own children may run on, and a folder that it opened stays open.
+
+**Some results are costly.**
+- Paths over 4 KB are slow, in the input or the results. A tree with paths of 6 KB takes minutes.
+- Searching a packed file takes a few MB of memory at any size, and about 30 bytes more for each entry of a zip.
 
 ## What's proved, and what's tested
-A run inspects the working folder, decides whether to approve or withhold each name, and copies what's approved into the release. The proofs take the policy's rules, and what the inspection found, as given.
+A run inspects the working folder, decides whether to approve or withhold each name, and copies what's approved into the release. The proofs take the policy's rules, and what the inspection found, as given. Where they say that a link leads somewhere, that's worked out from its text. They stop at what the disk is asked to do.
 
-Proved of the decisions:
+### Proved of the decisions
 - Every name that was found gets one decision, and each refusal has a reason.
 - A file, a link or a copy is approved only if a rule lists it. A set-ID file, a pipe, a socket or a device is never approved.
 - A file's mode is within every rule for each of its names. A copy's mode is within every rule for the link's name, and for each name that was found for its target.
@@ -95,30 +147,38 @@ Proved of the decisions:
 - A file that has more hard links than were found isn't opened, and is withheld.
 - A link is approved as a link only if the policy keeps links, and it leads to an approved file whose mode is within every rule for the link's own name.
 - A link is approved as a copy only if the policy copies links, and it leads to a regular file in out/. That file isn't set-ID, and wasn't found to have a marker in its contents, a packing fault, a writer or a hard link outside.
+- A link with an absolute target is never approved as a link. It's copied only if the target starts with the working folder's path and `/out/`.
 - A listed regular file is approved if it has none of those problems, and no marker in its path.
 - A file that was recognized as packed is searched, and the markers and fault that the search returns are recorded for it. The search changes no file.
 
-In these rules, where a link leads is worked out from its text. It's proved that a link with an absolute target is never approved as a link, and that it's copied only if the target starts with the working folder's path and `/out/`. Finding that path is only tested, and only what follows it is searched for markers. That Linux would reach the same file, and so that no approved link climbs out of out/, is only tested. So is approving good links, copies and folders, and giving a file or a copy all of the mode that its rules allow.
-
-Proved of the order of a run:
-- If a run has made and opened the `--into` folder, and then says that it couldn't be set up, it has taken the step that removes that folder. That step is never taken unless this run made the folder, or once the converter has started. What it removes is only tested, as is removing a folder that was made but couldn't be synced or opened.
+### Proved of the order of a run
+- If a run has made and opened the `--into` folder, and then says that it couldn't be set up, it has taken the step that removes that folder. That step is never taken unless this run made the folder, or once the converter has started.
 - Building the release begins only after the converter has been waited for and every exit that was collected was 0, and after that, the checks for opened folders, changed folders and files beside the working folder have passed.
 - The release and the report are both made from the decisions on an inspection that came after the run.
 - released/ gets its name only after filling it, syncing it and writing the report have succeeded. The step that opens the `--into` folder to other users waits for those too.
 
-Proved of what's done with the decisions:
+### Proved of what's done with the decisions
 - Building the release opens only approved files and the targets of approved copies, and makes files and links only at approved paths. Each file is given a mode that was approved for it.
 - No symbolic link is made if the policy copies them.
 - The report has a line for every decision, except about the folders and unchanged inputs that were there before the converter ran. A line counts as withheld exactly when the decision was to withhold.
 
-These proofs stop at what the disk is asked to do. What it then does is only tested, as are the target that's written into a kept link, the released folders and their modes, that all that's approved arrives, and the report's wording and printing.
-
-Checked on every run:
+### Checked on every run
 - private/ and the `--into` folder are closed to other users before the converter starts.
-- private/ and the `--into` folder have no new access, owner or entries, and their status change times haven't moved. That relies on the disk to keep those times.
-- Each file, including a copied link's target, is scanned again as it's copied, and the copy of a packed one is searched at every level. One that has a marker or a fault by then, or another size, time or checksum, stops the whole release. The checksum is xxHash, which a hostile program could match.
+- private/ and the `--into` folder have no new access, owner or entries, and their status change times haven't moved.
+- Each file, including a copied link's target, is scanned again as it's copied, and the copy of a packed one is searched at every level. One that has a marker or a fault by then, or another size, time or checksum, stops the whole release.
 
-Only tested: finding the names, finding the markers in files, paths and links' targets, recognizing packed data, reading all of it and finding its faults, reading the policy and matching its patterns, that every process is waited for, what signals do, that those checks notice what they should, the warnings, and the exit codes.
+### Only tested
+- Reading the policy and matching its patterns are only tested.
+- So is the inspection: finding the names, finding the markers in files, paths and links' targets, recognizing packed data, reading all of it and finding its faults.
+- For links, it's only tested that Linux would reach the same file, and so that no approved link climbs out of out/. So is finding the working folder's path.
+- Approving good links, copies and folders is only tested, as is giving a file or a copy all of the mode that its rules allow.
+- It's only tested that every process is waited for, that signals do what they should, and that the checks above notice what they should.
+- What a failed setup removes is only tested, including a folder that was made but couldn't be synced or opened.
+- What the disk does when it's asked is only tested. So are the target that's written into a kept link, the released folders and their modes, and that all that's approved arrives.
+- The report's wording and printing, the warnings and the exit codes are only tested.
+
+### Running the checks
+`stet prove --thorough` checks the proofs, and `stet test --thorough --scripts` runs the tests. Each module's tests are beside it, and those of whole runs are in src/main.tests and src/runs/.
 - The whole program runs on a simulated machine, on generated trees of files, hard links, symbolic links, pipes and modes. released/ and the report are compared with a plain model's (src/tree_model.tests).
 - Nested archives are generated with Python's libraries, and their reports are compared with a plain model's. They're also cut and garbled, and zlib judges the damaged DEFLATE (test/archives.py).
 - Each call to the disk in the setup and after the run is made to fail in turn, and the power is cut at each step of the release.
