@@ -106,7 +106,7 @@ pub fn Scan.add(edit self, piece: [u8]) {
     @positions.add(@markers.marker_of_needle[needle])
   })
 
-  @tail = copy @tail.last_items(@markers.overlap)
+  if @tail.size > @markers.overlap { @tail.remove_range(0, @tail.size - @markers.overlap) }
 }
 
 pub fn Scan.found(self) -> List<Marker> {
